@@ -1,0 +1,22 @@
+# Notes
+
+## Open questions about the spec
+- **What should fill a blank that the other entries don't decide?** A table with only its diagonal
+  given fits many patterns. A guess could hide the very mistake that the package is for, so such a
+  table is refused, and the refusal names an entry that needs a dimension.
+- **Is an angle a dimension?** SI says that a radian is a pure number, but the spec lists radians
+  beside meters. Here angle is a base dimension, so a bearing can't be added to a pure number.
+- **Is it the entry that's left blank, or only its dimension?** Both are accepted. A number with no
+  dimension keeps its value, and a wholly blank entry is zero.
+
+## Rules that must always hold
+1. Exponents are exact. They never round or overflow, and two ways of writing one dimension are equal.
+2. A matrix that's made from a table has every dimension that I gave it, and its blanks get the only
+   dimensions that could fit.
+3. A table that fits no pattern is refused, with a loop of my own entries that really conflict.
+4. No sum or product ever adds unlike dimensions, and none that makes sense is refused. Sums,
+   products, inverses and determinants have the dimensions that I'd get by hand.
+5. A matrix times its inverse leaves a vector's dimensions unchanged.
+6. A matrix can be squared exactly when its dimensions permit it.
+7. I never get rounding noise in place of an inverse, and a matrix isn't called singular just because
+   its rows or columns differ in scale.

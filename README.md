@@ -1,0 +1,3 @@
+# dimensioned
+
+Vectors and matrices whose entries have different physical dimensions.

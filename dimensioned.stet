@@ -1,0 +1,3 @@
+// Vectors and matrices whose entries have different physical dimensions.
+
+pub module
