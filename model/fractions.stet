@@ -1,0 +1,105 @@
+// Fractions as mathematics has them. Claims use these to say what an exponent is, and none of this
+// is compiled.
+
+pub spec data Fraction { numerator: Int, denominator: Int } where denominator > 0
+
+pub spec fn gcd(a: Int, b: Int) -> Int {
+  require a >= 0, b >= 0
+  decreases b
+  claim result >= 0, if a > 0 or b > 0 { result > 0 }
+
+  if b == 0 { a } else { gcd(b, a % b) }
+}
+
+pub proof fn gcd_divides(a: Int, b: Int) {
+  require a >= 0, b >= 0, a > 0 or b > 0
+  decreases b
+  claim a == a / gcd(a, b) * gcd(a, b), b == b / gcd(a, b) * gcd(a, b)
+
+  if b > 0 {
+    gcd_divides(b, a % b)
+    g = gcd(a, b)
+    division_is_unique(a, g, a / b * (b / g) + a % b / g, 0)
+  }
+}
+
+proof fn gcd_scales(a: Int, b: Int, factor: Int) {
+  require a >= 0, b >= 0, factor > 0
+  decreases b
+  claim gcd(a * factor, b * factor) == gcd(a, b) * factor
+
+  if b > 0 {
+    division_is_unique(a * factor, b * factor, a / b, a % b * factor)
+    gcd_scales(b, a % b, factor)
+  }
+}
+
+// The fraction n/d in lowest terms.
+pub spec fn reduced(n: Int, d: Int) -> Fraction {
+  opaque
+
+  require d > 0
+  claim result.numerator * d == n * result.denominator
+
+  size = max(n, -n)
+  common = gcd(size, d)
+  proof gcd_divides(size, d)
+  Fraction {
+    numerator: if n < 0 { -(size / common) } else { size / common },
+    denominator: d / common,
+  }
+}
+
+proof fn factor_cancels(n: Int, d: Int, factor: Int) {
+  require d > 0, factor > 0
+  claim reduced(n * factor, d * factor) == reduced(n, d)
+
+  size = max(n, -n)
+  common = gcd(size, d)
+  prove max(n * factor, -(n * factor)) == size * factor
+  gcd_scales(size, d, factor)
+  gcd_divides(size, d)
+  division_is_unique(size * factor, common * factor, size / common, 0)
+  division_is_unique(d * factor, common * factor, d / common, 0)
+  unfold reduced(n, d)
+  unfold reduced(n * factor, d * factor)
+}
+
+// A number has only one form in lowest terms.
+pub proof fn same_number(n: Int, d: Int, other_n: Int, other_d: Int) {
+  require d > 0, other_d > 0, n * other_d == other_n * d
+  claim reduced(n, d) == reduced(other_n, other_d)
+
+  factor_cancels(n, d, other_d)
+  factor_cancels(other_n, other_d, d)
+}
+
+pub spec fn whole(n: Int) -> Fraction { Fraction { numerator: n, denominator: 1 } }
+
+pub proof fn whole_is_reduced(n: Int) {
+  claim reduced(n, 1) == whole(n)
+
+  unfold reduced(n, 1)
+}
+
+pub spec fn Fraction.is_reduced(self) -> Bool { self == reduced(@numerator, @denominator) }
+
+pub proof fn reduced_is_reduced(n: Int, d: Int) {
+  require d > 0
+  claim reduced(n, d).is_reduced()
+
+  same_number(n, d, reduced(n, d).numerator, reduced(n, d).denominator)
+}
+
+pub spec fn Fraction.plus(self, other: Fraction) -> Fraction {
+  reduced(
+    @numerator * other.denominator + other.numerator * @denominator,
+    @denominator * other.denominator,
+  )
+}
+
+pub spec fn Fraction.times(self, other: Fraction) -> Fraction {
+  reduced(@numerator * other.numerator, @denominator * other.denominator)
+}
+
+pub spec fn Fraction.negated(self) -> Fraction { reduced(-@numerator, @denominator) }
