@@ -2,6 +2,9 @@
 
 pub module
 
+import ./src/dimension
 import ./src/exponent
 
 pub type Exponent = exponent.Exponent
+pub type Base = dimension.Base
+pub type Dimension = dimension.Dimension

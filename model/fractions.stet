@@ -92,6 +92,13 @@ pub proof fn reduced_is_reduced(n: Int, d: Int) {
 }
 
 pub spec fn Fraction.plus(self, other: Fraction) -> Fraction {
+  claim result.is_reduced() by {
+    reduced_is_reduced(
+      @numerator * other.denominator + other.numerator * @denominator,
+      @denominator * other.denominator,
+    )
+  }
+
   reduced(
     @numerator * other.denominator + other.numerator * @denominator,
     @denominator * other.denominator,
@@ -99,7 +106,49 @@ pub spec fn Fraction.plus(self, other: Fraction) -> Fraction {
 }
 
 pub spec fn Fraction.times(self, other: Fraction) -> Fraction {
+  claim result.is_reduced() by {
+    reduced_is_reduced(@numerator * other.numerator, @denominator * other.denominator)
+  }
+
   reduced(@numerator * other.numerator, @denominator * other.denominator)
 }
 
 pub spec fn Fraction.negated(self) -> Fraction { reduced(-@numerator, @denominator) }
+
+// Reducing a term first doesn't change a sum.
+proof fn plus_reduced(n: Int, d: Int, other: Fraction) {
+  require d > 0
+  claim reduced(n, d).plus(other)
+    == reduced(n * other.denominator + other.numerator * d, d * other.denominator)
+
+  r = reduced(n, d)
+  same_number(
+    r.numerator * other.denominator + other.numerator * r.denominator,
+    r.denominator * other.denominator,
+    n * other.denominator + other.numerator * d,
+    d * other.denominator,
+  )
+}
+
+pub proof fn plus_associates(a: Fraction, b: Fraction, c: Fraction) {
+  claim a.plus(b).plus(c) == a.plus(b.plus(c))
+
+  plus_reduced(
+    a.numerator * b.denominator + b.numerator * a.denominator,
+    a.denominator * b.denominator,
+    c,
+  )
+  plus_reduced(
+    b.numerator * c.denominator + c.numerator * b.denominator,
+    b.denominator * c.denominator,
+    a,
+  )
+}
+
+pub proof fn negation_cancels(a: Fraction) {
+  claim a.plus(a.negated()) == whole(0)
+
+  plus_reduced(-a.numerator, a.denominator, a)
+  same_number(0, a.denominator * a.denominator, 0, 1)
+  whole_is_reduced(0)
+}

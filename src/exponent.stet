@@ -7,10 +7,12 @@ import ../model/fractions { Fraction }
 pub type Exponent { form: Form }
   claim @form is not :general(terms) or terms.is_canonical()
 
+pub Exponent is Equal
+
 // Nearly every exponent is a small whole number, and those need no allocation.
 type Form = whole(Int) | general(Frozen<Terms>)
 
-type Terms { numerator: Integer, denominator: Integer }
+data Terms { numerator: Integer, denominator: Integer }
 
 spec fn Terms.is_canonical(self) -> Bool {
   n = @numerator.value()
@@ -56,6 +58,8 @@ pub fn Exponent.fraction(numerator: Int, denominator: Int) -> Exponent {
   require denominator > 0
   claim result.exact() == fractions.reduced(numerator, denominator)
 
+  proof fractions.whole_is_reduced(numerator)
+  if denominator == 1 { return Exponent.whole(numerator) }
   in_lowest_terms(Integer.from_int(numerator), Integer.from_int(denominator))
 }
 
@@ -77,6 +81,8 @@ pub fn Exponent.denominator(self) -> Integer {
     :general(terms) => terms.denominator
   }
 }
+
+pub fn Exponent.is_whole(self) -> Bool { @denominator().to_int() == 1 }
 
 pub fn Exponent.plus(self, other: Exponent) -> Exponent {
   claim result.exact() == @exact().plus(other.exact())
@@ -111,7 +117,7 @@ pub fn Exponent.negated(self) -> Exponent {
 
 pub Exponent is Shown {
   fn text(self) -> Text {
-    if @denominator().to_int() == 1 { "{@numerator()}" } else { "{@numerator()}/{@denominator()}" }
+    if @is_whole() { "{@numerator()}" } else { "{@numerator()}/{@denominator()}" }
   }
 }
 

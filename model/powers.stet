@@ -1,0 +1,66 @@
+// Dimensions as mathematics has them: a product of powers of the base dimensions. They multiply and
+// divide as nonzero numbers do, and the lemmas here are all that the other proofs know about them.
+
+import ./fractions { Fraction }
+
+pub const base_count = 8
+
+pub spec data Powers { exponents: List<Fraction> }
+  where exponents.size == base_count and every exponent in exponents { exponent.is_reduced() }
+
+pub spec fn one() -> Powers {
+  opaque
+
+  claim every i in 0..base_count { result.exponents[i] == fractions.whole(0) }
+
+  proof fractions.whole_is_reduced(0)
+
+  Powers { exponents: range_list(0, base_count).map(_ => fractions.whole(0)) }
+}
+
+pub spec fn Powers.times(self, other: Powers) -> Powers {
+  opaque
+
+  Powers { exponents: range_list(0, base_count).map(i => @exponents[i].plus(other.exponents[i])) }
+}
+
+pub spec fn Powers.power(self, n: Fraction) -> Powers {
+  opaque
+
+  Powers { exponents: @exponents.map(exponent => exponent.times(n)) }
+}
+
+pub spec fn Powers.inverse(self) -> Powers { @power(fractions.whole(-1)) }
+
+pub spec fn Powers.per(self, other: Powers) -> Powers { @times(other.inverse()) }
+
+pub proof fn commutes(a: Powers, b: Powers) {
+  claim a.times(b) == b.times(a)
+
+  unfold a.times(b)
+  unfold b.times(a)
+}
+
+pub proof fn associates(a: Powers, b: Powers, c: Powers) {
+  claim a.times(b).times(c) == a.times(b.times(c))
+
+  prove every i in 0..base_count {
+    a.times(b).times(c).exponents[i] == a.times(b.times(c)).exponents[i]
+  } by {
+    fractions.plus_associates(a.exponents[i], b.exponents[i], c.exponents[i])
+  }
+}
+
+pub proof fn one_changes_nothing(a: Powers) {
+  claim a.times(one()) == a
+
+  unfold a.times(one())
+}
+
+pub proof fn inverse_cancels(a: Powers) {
+  claim a.per(a) == one()
+
+  prove every i in 0..base_count { a.per(a).exponents[i] == one().exponents[i] } by {
+    fractions.negation_cancels(a.exponents[i])
+  }
+}
