@@ -3,7 +3,9 @@
 pub module
 
 import ./src/dimension
+import ./src/errors
 import ./src/exponent
+import ./src/matrix
 import ./src/quantity
 
 pub type Exponent = exponent.Exponent
@@ -11,3 +13,8 @@ pub type Base = dimension.Base
 pub type Dimension = dimension.Dimension
 pub type Quantity = quantity.Quantity
 pub type Unlike = quantity.Unlike
+pub type Matrix = matrix.Matrix
+pub type Shape = errors.Shape
+pub type TableError = errors.TableError
+pub type RowCount = errors.RowCount
+pub type RowSize = errors.RowSize

@@ -64,3 +64,44 @@ pub proof fn inverse_cancels(a: Powers) {
     fractions.negation_cancels(a.exponents[i])
   }
 }
+
+// The rest follows from the four laws above.
+
+pub proof fn division_undoes(a: Powers, b: Powers) {
+  claim a.times(b).per(b) == a, a.per(b).times(b) == a
+
+  associates(a, b, b.inverse())
+  associates(a, b.inverse(), b)
+  commutes(b, b.inverse())
+  inverse_cancels(b)
+  one_changes_nothing(a)
+}
+
+pub proof fn dividing_by_one(a: Powers) {
+  claim a.per(one()) == a
+
+  one_changes_nothing(a)
+  division_undoes(a, one())
+}
+
+pub proof fn ratios_chain(a: Powers, b: Powers, c: Powers) {
+  claim a.per(b).times(b.per(c)) == a.per(c)
+
+  associates(a.per(b), b, c.inverse())
+  division_undoes(a, b)
+}
+
+pub proof fn common_divisor_cancels(a: Powers, b: Powers, divisor: Powers) {
+  claim a.per(divisor).per(b.per(divisor)) == a.per(b)
+
+  ratios_chain(a, b, divisor)
+  division_undoes(a.per(b), b.per(divisor))
+}
+
+pub proof fn ratio_of_inverses(a: Powers, b: Powers) {
+  claim a.inverse().per(b.inverse()) == b.per(a)
+
+  division_undoes(a.inverse(), b)
+  commutes(a.inverse(), b)
+  division_undoes(b.per(a), b.inverse())
+}

@@ -1,0 +1,93 @@
+// A matrix is a pattern of dimensions and a grid of numbers. Each operation works out the pattern
+// first, which refuses what makes no sense, and then does plain arithmetic on the grid.
+
+import unicode
+import ./dimension { Dimension }
+import ./errors { RowCount, RowSize, Shape, TableError }
+import ./grid { Grid }
+import ./pattern { Pattern }
+import ./quantity { Quantity }
+
+pub type Matrix { internal readonly pattern: Pattern, grid: Grid }
+  where grid.height == pattern.rows.size and grid.width == pattern.columns.size
+
+pub Matrix is Equal
+
+// Makes a matrix whose entry in row i and column j is `values[i][j]`, with the dimension
+// `rows[i]` per `columns[j]`. It maps vectors with the dimensions `columns` to ones with `rows`.
+pub fn Matrix.new(rows: [Dimension], columns: [Dimension], values: [List<F64>]) -> Matrix
+    fails TableError {
+  if values.size != rows.size {
+    fail :wrong_row_count(RowCount { found: values.size, expected: rows.size })
+  }
+
+  check_row_sizes(values, columns.size)
+  Matrix.filled_by(rows, columns, (row, column) => values[row][column])
+}
+
+// Like `new`, but gets each number by calling `value_at` with its row and column.
+pub fn Matrix.filled_by(
+  rows: [Dimension],
+  columns: [Dimension],
+  value_at: fn(Size, Size) -> F64,
+) -> Matrix fails TableError {
+  if rows.is_empty() or columns.is_empty() { fail :empty }
+  Matrix {
+    pattern: Pattern(rows, columns),
+    grid: Grid.filled_by(rows.size, columns.size, value_at),
+  }
+}
+
+// The matrix that leaves a vector with these dimensions unchanged.
+pub fn Matrix.identity(dimensions: [Dimension]) -> Matrix fails TableError {
+  Matrix.filled_by(dimensions, dimensions, (row, column) => if row == column { 1.0 } else { 0.0 })
+}
+
+fn check_row_sizes<T>(table: [List<T>], expected: Size) fails TableError {
+  if table.find_where(row => row.size != expected) is some(row) {
+    fail :wrong_row_size(RowSize { row, found: table[row].size, expected })
+  }
+}
+
+pub fn Matrix.shape(self) -> Shape { @pattern.shape() }
+
+// These are the dimensions of the entries in the first column.
+pub fn Matrix.row_dimensions(self) -> [Dimension] { @pattern.rows }
+
+// Only the ratios of rows to columns matter, so they're all scaled to make the first column's 1.
+pub fn Matrix.column_dimensions(self) -> [Dimension] { @pattern.columns }
+
+// Rows and columns count from 0. Returns none for a place outside the matrix.
+pub fn Matrix.get(self, row: Int, column: Int) -> Quantity? {
+  claim (result is not none)
+    == (0 <= row < @pattern.rows.size and 0 <= column < @pattern.columns.size)
+  claim if result is some(entry) { entry.dimension.exact() == @pattern.entry(row, column) }
+
+  if 0 <= row < @grid.height and 0 <= column < @grid.width { @at(row, column) } else { none }
+}
+
+fn Matrix.at(self, row: Size, column: Size) -> Quantity {
+  Quantity(@grid.at(row, column), @pattern.at(row, column))
+}
+
+// The bare numbers, row by row.
+pub fn Matrix.values(self) -> List<List<F64>> {
+  List.filled_by(@grid.height, row => copy @grid.row(row))
+}
+
+pub fn Matrix.transposed(self) -> Matrix {
+  claim result.pattern.is_transpose_of(@pattern)
+
+  Matrix { pattern: @pattern.transposed(), grid: @grid.transposed() }
+}
+
+// Writes a line for each row, with the columns lined up.
+pub Matrix is Shown {
+  fn text(self) -> Text {
+    cells = List.filled_by(
+      @grid.height,
+      row => List.filled_by(@grid.width, column => "{@at(row, column)}"),
+    )
+    unicode.format_table(cells, []).trim_end()
+  }
+}
