@@ -18,3 +18,5 @@ pub type Shape = errors.Shape
 pub type TableError = errors.TableError
 pub type RowCount = errors.RowCount
 pub type RowSize = errors.RowSize
+pub type Position = errors.Position
+pub type MatrixError = errors.MatrixError

@@ -105,3 +105,39 @@ pub proof fn ratio_of_inverses(a: Powers, b: Powers) {
   commutes(a.inverse(), b)
   division_undoes(b.per(a), b.inverse())
 }
+
+// This is the form of a term in a matrix product, where b and c belong to the index that's summed.
+pub proof fn ratios_regroup(a: Powers, b: Powers, c: Powers, d: Powers) {
+  claim a.per(b).times(c.per(d)) == a.times(c.per(b)).per(d)
+
+  associates(a.per(b), c, d.inverse())
+  associates(a, b.inverse(), c)
+  commutes(b.inverse(), c)
+}
+
+pub proof fn factors_cancel(a: Powers, x: Powers, y: Powers, d: Powers) {
+  claim (a.times(x).per(d) == a.times(y).per(d)) == (x == y)
+
+  division_undoes(a.times(x), d)
+  division_undoes(a.times(y), d)
+  commutes(a, x)
+  commutes(a, y)
+  division_undoes(x, a)
+  division_undoes(y, a)
+}
+
+pub proof fn factor_moves_out(a: Powers, factor: Powers, b: Powers) {
+  claim a.times(factor).per(b) == a.per(b).times(factor)
+
+  associates(a, factor, b.inverse())
+  associates(a, b.inverse(), factor)
+  commutes(factor, b.inverse())
+}
+
+pub proof fn divisors_cancel(a: Powers, x: Powers, y: Powers) {
+  claim (a.per(x) == a.per(y)) == (x == y)
+
+  division_undoes(a, x)
+  division_undoes(a, y)
+  factors_cancel(a.per(x), x, y, one())
+}

@@ -1,9 +1,17 @@
 // The reasons for which a table or an operation is refused. Rows and columns count from 0.
 
+import ./dimension { Dimension }
+
 pub data Shape { rows: Size, columns: Size }
 
 pub Shape is Shown {
   fn text(self) -> Text { "{@rows}x{@columns}" }
+}
+
+pub data Position { row: Size, column: Size }
+
+pub Position is Shown {
+  fn text(self) -> Text { "({@row}, {@column})" }
 }
 
 // Why a matrix couldn't be made.
@@ -23,6 +31,28 @@ pub TableError is Shown {
       :wrong_row_count(count) =>
         "the table has {count.found.with_noun("row", "rows")}, and should have {count.expected}"
       :wrong_row_size(size) => "row {size.row} has {size.found.with_noun("entry", "entries")}, and should have {size.expected}"
+    }
+  }
+}
+
+// Why an operation on matrices was refused.
+pub type MatrixError =
+  | different_shapes(Shape, Shape)
+  | different_inner_sizes(Shape, Shape)
+  // A sum would add these two dimensions at this position.
+  | unlike_entries(Position, Dimension, Dimension)
+  // A product's first entry would add up terms with these dimensions. They belong to its term 0,
+  // and to the term with this number.
+  | unlike_terms(Size, Dimension, Dimension)
+
+pub MatrixError is Shown {
+  fn text(self) -> Text {
+    match self {
+      :different_shapes(left, right) => "a {left} matrix can't be added to a {right} one"
+      :different_inner_sizes(left, right) => "a {left} matrix can't be multiplied by a {right} one"
+      :unlike_entries(at, left, right) => "entry {at} of the sum would add {left} to {right}"
+      :unlike_terms(term, first, other) =>
+        "entry (0, 0) of the product would add {first} (term 0) to {other} (term {term})"
     }
   }
 }

@@ -20,3 +20,34 @@ internal fn Grid.row(self, row: Size) -> [F64] { @values[row * @width..(row + 1)
 internal fn Grid.transposed(self) -> Grid {
   Grid.filled_by(@width, @height, (row, column) => @at(column, row))
 }
+
+internal fn Grid.map(self, change: fn(F64) -> F64) -> Grid {
+  Grid { height: @height, width: @width, values: @values.map(change) }
+}
+
+internal fn Grid.combine(self, other: Grid, merge: fn(F64, F64) -> F64) -> Grid {
+  require @height == other.height, @width == other.width
+
+  Grid.filled_by(@height, @width, (row, column) => merge(@at(row, column), other.at(row, column)))
+}
+
+internal fn Grid.times(self, right: Grid) -> Grid {
+  require @width == right.height
+
+  width = right.width
+  var values = List.filled(@height * width, 0.0)
+  for row in 0..@height {
+    for k, factor in @row(row) {
+      add_multiple(edit values[row * width..(row + 1) * width], factor, right.row(k))
+    }
+  }
+
+  Grid { height: @height, width, values }
+}
+
+// Working a whole row at a time reads memory in order, and lets the compiler use vectors.
+internal fn add_multiple(edit target: [F64], factor: F64, source: [F64]) {
+  require target.size == source.size
+
+  for i, value in source { target[i] += factor * value }
+}

@@ -3,9 +3,9 @@
 
 import unicode
 import ./dimension { Dimension }
-import ./errors { RowCount, RowSize, Shape, TableError }
+import ./errors { MatrixError, RowCount, RowSize, Shape, TableError }
 import ./grid { Grid }
-import ./pattern { Pattern }
+import ./pattern { Pattern, can_multiply }
 import ./quantity { Quantity }
 
 pub type Matrix { internal readonly pattern: Pattern, grid: Grid }
@@ -79,6 +79,38 @@ pub fn Matrix.transposed(self) -> Matrix {
   claim result.pattern.is_transpose_of(@pattern)
 
   Matrix { pattern: @pattern.transposed(), grid: @grid.transposed() }
+}
+
+pub fn Matrix.plus(self, other: Matrix) -> Matrix fails MatrixError {
+  claim succeeds == @pattern.is_like(other.pattern)
+  claim if succeeds { identical(result.pattern, @pattern) }
+
+  @pattern.check_like(other.pattern)
+  Matrix { pattern: @pattern, grid: @grid.combine(other.grid, (a, b) => a + b) }
+}
+
+pub fn Matrix.minus(self, other: Matrix) -> Matrix fails MatrixError {
+  claim succeeds == @pattern.is_like(other.pattern)
+  claim if succeeds { identical(result.pattern, @pattern) }
+
+  @pattern.check_like(other.pattern)
+  Matrix { pattern: @pattern, grid: @grid.combine(other.grid, (a, b) => a - b) }
+}
+
+// Multiplies every entry by a quantity.
+pub fn Matrix.scaled(self, factor: Quantity) -> Matrix {
+  Matrix {
+    pattern: @pattern.scaled(factor.dimension),
+    grid: @grid.map(value => value * factor.value),
+  }
+}
+
+// The matrix product. It's refused if one of its entries would be a sum of unlike terms.
+pub fn Matrix.times(self, right: Matrix) -> Matrix fails MatrixError {
+  claim succeeds == can_multiply(@pattern, right.pattern)
+  claim if succeeds { result.pattern.is_product_of(@pattern, right.pattern) }
+
+  Matrix { pattern: @pattern.times(right.pattern), grid: @grid.times(right.grid) }
 }
 
 // Writes a line for each row, with the columns lined up.

@@ -1,4 +1,5 @@
 import ../units { meter, one, radian, second }
+import ./errors { Position }
 
 const speed = meter.per(second)
 
@@ -46,4 +47,43 @@ test "the numbers have to fill the rows and columns" {
     found: 2,
     expected: 1,
   })
+}
+
+test "a sum names an entry that doesn't match" {
+  expect motion().plus(motion().transposed()) fails :unlike_entries(
+    Position { row: 1, column: 0 },
+    second.inverse(),
+    second,
+  )
+  expect motion().minus(sensor()) fails :different_shapes(
+    Shape { rows: 2, columns: 2 },
+    Shape { rows: 3, columns: 2 },
+  )
+}
+
+test "a misplaced transpose is refused" {
+  covariance = Matrix([meter, speed], [meter.inverse(), speed.inverse()], [[4.0, 0.0], [0.0, 1.0]])
+  expect "{motion().times(covariance).times(motion().transposed())}"
+    == "4.25 m^2   0.5 m^2/s\n0.5 m^2/s  1 m^2/s^2"
+  expect motion().transposed().times(covariance) fails :unlike_terms(
+    1,
+    meter.power(2),
+    speed.power(2),
+  )
+  expect motion().times(sensor()) fails :different_inner_sizes(
+    Shape { rows: 2, columns: 2 },
+    Shape { rows: 3, columns: 2 },
+  )
+}
+
+test "a refusal reads as a sentence" {
+  wide = Shape { rows: 2, columns: 3 }
+  tall = Shape { rows: 4, columns: 1 }
+  expect "{MatrixError.different_shapes(wide, tall)}" == "a 2x3 matrix can't be added to a 4x1 one"
+  expect "{MatrixError.different_inner_sizes(wide, tall)}"
+    == "a 2x3 matrix can't be multiplied by a 4x1 one"
+  expect "{MatrixError.unlike_entries(Position { row: 1, column: 0 }, meter, speed)}"
+    == "entry (1, 0) of the sum would add m to m/s"
+  expect "{MatrixError.unlike_terms(2, meter, speed)}"
+    == "entry (0, 0) of the product would add m (term 0) to m/s (term 2)"
 }

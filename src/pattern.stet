@@ -2,7 +2,7 @@
 
 import ../model/powers { Powers }
 import ./dimension { Dimension }
-import ./errors { Shape }
+import ./errors { MatrixError, Position, Shape }
 
 // An entry's dimension is its row's divided by its column's. Multiplying all the rows and columns
 // by one dimension would change no entry, so the first column is kept at 1. Then two patterns are
@@ -72,4 +72,135 @@ internal fn Pattern.transposed(self) -> Pattern {
   }
 
   Pattern(@columns.map(column => column.inverse()), @rows.map(row => row.inverse()))
+}
+
+internal spec fn Pattern.is_like(self, other: Pattern) -> Bool {
+  @has_size(other.rows.size, other.columns.size) and every i in 0..@rows.size {
+    every j in 0..@columns.size { @entry(i, j) == other.entry(i, j) }
+  }
+}
+
+// Fails unless the two can be added. The first row and column decide all the other entries.
+internal fn Pattern.check_like(self, other: Pattern) fails MatrixError {
+  claim succeeds == @is_like(other)
+
+  if @shape() != other.shape() { fail :different_shapes(@shape(), other.shape()) }
+  if first_difference(@rows, other.rows) is some(row) {
+    proof {
+      powers.dividing_by_one(@rows[row].exact())
+      powers.dividing_by_one(other.rows[row].exact())
+      prove @entry(row, 0) != other.entry(row, 0)
+    }
+
+    fail :unlike_entries(Position { row, column: 0 }, @at(row, 0), other.at(row, 0))
+  }
+
+  if first_difference(@columns, other.columns) is some(column) {
+    prove @entry(0, column) != other.entry(0, column) by {
+      powers.divisors_cancel(
+        @rows[0].exact(),
+        @columns[column].exact(),
+        other.columns[column].exact(),
+      )
+    }
+
+    fail :unlike_entries(Position { row: 0, column }, @at(0, column), other.at(0, column))
+  }
+}
+
+fn first_difference(left: [Dimension], right: [Dimension]) -> Size? {
+  require left.size == right.size
+  claim if result is some(i) {
+    i < left.size and left[i].exact() != right[i].exact()
+  } else {
+    every i in 0..left.size { left[i].exact() == right[i].exact() }
+  }
+
+  for i, dimension in left {
+    proof dimension.equals_by_value(right[i])
+    if dimension != right[i] { return i }
+  }
+
+  none
+}
+
+internal fn Pattern.scaled(self, factor: Dimension) -> Pattern {
+  claim result.has_size(@rows.size, @columns.size)
+  claim every i in 0..@rows.size {
+    every j in 0..@columns.size { result.entry(i, j) == @entry(i, j).times(factor.exact()) }
+  } by {
+    powers.factor_moves_out(@rows[i].exact(), factor.exact(), @columns[j].exact())
+  }
+
+  Pattern { rows: @rows.map(row => row.times(factor)), columns: @columns }
+}
+
+// The dimension of term k in the sum that makes entry (i, j) of a product.
+internal spec fn term(left: Pattern, right: Pattern, i: Int, k: Int, j: Int) -> Powers {
+  require 0 <= i < left.rows.size, 0 <= j < right.columns.size
+  require 0 <= k < left.columns.size, k < right.rows.size
+  claim result
+      == left.rows[i].exact()
+        .times(right.rows[k].exact().per(left.columns[k].exact()))
+        .per(right.columns[j].exact()) by {
+    powers.ratios_regroup(
+      left.rows[i].exact(),
+      left.columns[k].exact(),
+      right.rows[k].exact(),
+      right.columns[j].exact(),
+    )
+  }
+
+  left.entry(i, k).times(right.entry(k, j))
+}
+
+// A product makes sense if each of its entries is a sum of like terms.
+internal spec fn can_multiply(left: Pattern, right: Pattern) -> Bool {
+  left.columns.size == right.rows.size and every i in 0..left.rows.size {
+    every j in 0..right.columns.size {
+      every k in 0..left.columns.size { term(left, right, i, k, j) == term(left, right, i, 0, j) }
+    }
+  }
+}
+
+// Each entry has the dimension of all the terms that are added up to make it.
+internal spec fn Pattern.is_product_of(self, left: Pattern, right: Pattern) -> Bool {
+  left.columns.size == right.rows.size
+    and @has_size(left.rows.size, right.columns.size)
+    and every i in 0..@rows.size {
+      every j in 0..@columns.size {
+        every k in 0..left.columns.size { @entry(i, j) == term(left, right, i, k, j) }
+      }
+    }
+}
+
+// A product makes sense if the rows on the right are the columns on the left, times one factor.
+internal fn Pattern.times(self, right: Pattern) -> Pattern fails MatrixError {
+  claim succeeds == can_multiply(self, right)
+  claim if succeeds { result.is_product_of(self, right) }
+
+  if @columns.size != right.rows.size { fail :different_inner_sizes(@shape(), right.shape()) }
+  factor = right.rows[0].per(@columns[0])
+  for k, column in @columns {
+    invariant every n in 0..k {
+      right.rows[n].exact().per(@columns[n].exact()) == factor.exact()
+    }
+
+    ratio = right.rows[k].per(column)
+    proof ratio.equals_by_value(factor)
+    if ratio != factor {
+      prove term(self, right, 0, k, 0) != term(self, right, 0, 0, 0) by {
+        powers.factors_cancel(
+          @rows[0].exact(),
+          ratio.exact(),
+          factor.exact(),
+          right.columns[0].exact(),
+        )
+      }
+
+      fail :unlike_terms(k, @at(0, 0).times(right.at(0, 0)), @at(0, k).times(right.at(k, 0)))
+    }
+  }
+
+  Pattern { rows: @rows.map(row => row.times(factor)), columns: right.columns }
 }
