@@ -3,6 +3,7 @@
 pub module
 
 import ./src/dimension
+import ./src/entries
 import ./src/errors
 import ./src/exponent
 import ./src/matrix
@@ -20,3 +21,6 @@ pub type RowCount = errors.RowCount
 pub type RowSize = errors.RowSize
 pub type Position = errors.Position
 pub type MatrixError = errors.MatrixError
+pub type Entry = entries.Entry
+pub type Conflict = errors.Conflict
+pub type LoopEntry = errors.LoopEntry

@@ -141,3 +141,13 @@ pub proof fn divisors_cancel(a: Powers, x: Powers, y: Powers) {
   division_undoes(a, y)
   factors_cancel(a.per(x), x, y, one())
 }
+
+pub proof fn equal_ratios_cross(a: Powers, b: Powers, c: Powers, d: Powers) {
+  require a.per(b) == c.per(d)
+  claim a.per(c) == b.per(d)
+
+  ratios_chain(a, b, d)
+  ratios_chain(a, c, d)
+  commutes(a.per(c), c.per(d))
+  factors_cancel(a.per(b), a.per(c), b.per(d), one())
+}

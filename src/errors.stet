@@ -20,9 +20,26 @@ pub type TableError =
   | empty
   | wrong_row_count(RowCount)
   | wrong_row_size(RowSize)
+  | conflict(Conflict)
+  // The given entries leave this one's dimension open. A guess could hide a mistake.
+  | undetermined(Position)
 
 pub data RowCount { found: Size, expected: Size }
 pub data RowSize { row: Size, found: Size, expected: Size }
+
+// A loop of given entries that can't all be right. The first and second are in one column, the
+// second and third in one row, and so on, until the last is in the first one's row. `implied` is
+// the dimension that the first would need, if all the others were right.
+pub data Conflict { entries: List<LoopEntry>, implied: Dimension }
+
+pub data LoopEntry { position: Position, dimension: Dimension }
+
+pub Conflict is Shown {
+  fn text(self) -> Text {
+    listed = @entries.map(entry => "{entry.position} is {entry.dimension}").join(", ")
+    "these entries conflict: {listed}. The others would make the first {@implied}"
+  }
+}
 
 pub TableError is Shown {
   fn text(self) -> Text {
@@ -31,6 +48,8 @@ pub TableError is Shown {
       :wrong_row_count(count) =>
         "the table has {count.found.with_noun("row", "rows")}, and should have {count.expected}"
       :wrong_row_size(size) => "row {size.row} has {size.found.with_noun("entry", "entries")}, and should have {size.expected}"
+      :conflict(conflict) => "{conflict}"
+      :undetermined(at) => "entry {at} needs a dimension, since the others don't decide it"
     }
   }
 }

@@ -3,8 +3,11 @@
 
 import unicode
 import ./dimension { Dimension }
+import ./entries { Entry, fits }
 import ./errors { MatrixError, RowCount, RowSize, Shape, TableError }
 import ./grid { Grid }
+import ./inference
+import ./loops { is_conflict }
 import ./pattern { Pattern, can_multiply }
 import ./quantity { Quantity }
 
@@ -12,6 +15,22 @@ pub type Matrix { internal readonly pattern: Pattern, grid: Grid }
   where grid.height == pattern.rows.size and grid.width == pattern.columns.size
 
 pub Matrix is Equal
+
+// Makes a matrix from its rows of entries. It finds a dimension for each row and column that fits
+// all those that are given, and fills in the blanks from them.
+pub fn Matrix.from_table(table: [List<Entry>]) -> Matrix fails TableError {
+  claim if succeeds { fits(result.pattern, table) }
+  claim if fails :conflict(conflict) { is_conflict(table, conflict.entries) }
+
+  first_row = table.first() else fail :empty
+  width = first_row.size
+  check_row_sizes(table, width)
+  if width == 0 { fail :empty }
+  Matrix {
+    pattern: inference.find_pattern(table, width),
+    grid: Grid.filled_by(table.size, width, (row, column) => table[row][column].value()),
+  }
+}
 
 // Makes a matrix whose entry in row i and column j is `values[i][j]`, with the dimension
 // `rows[i]` per `columns[j]`. It maps vectors with the dimensions `columns` to ones with `rows`.
