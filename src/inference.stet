@@ -10,7 +10,17 @@ internal fn find_pattern(table: [List<Entry>], width: Size) -> Pattern fails Tab
   require table.size > 0, width > 0
   proved require has_size(table, table.size, width)
   claim if succeeds { fits(result, table) }
+  claim if succeeds {
+    every other: Pattern {
+      if fits(other, table) { result.is_like(other) }
+    }
+  }
+
   claim if fails :conflict(conflict) { is_conflict(table, conflict.entries) }
+  claim if fails :conflict(_) {
+    every other: Pattern { not fits(other, table) }
+  }
+
   claim succeeds or fails :conflict(_) or fails :undetermined(_)
 
   nodes = forest.span(table, width)
@@ -23,6 +33,17 @@ internal fn find_pattern(table: [List<Entry>], width: Size) -> Pattern fails Tab
   }
 
   if first_undetermined(nodes, table.size) is some(blank) { fail :undetermined(blank) }
+  prove every other: Pattern {
+    if fits(other, table) { pattern.is_like(other) }
+  } by {
+    prove table[0].size == other.columns.size
+    prove every i in 0..table.size {
+      every j in 0..width { pattern.entry(i, j) == other.entry(i, j) }
+    } by {
+      forest.tree_decides_entry(nodes, table, pattern, other, i, j)
+    }
+  }
+
   pattern
 }
 
@@ -54,6 +75,13 @@ fn first_misfit(pattern: Pattern, table: [List<Entry>]) -> Position? {
 
 // An entry's dimension is decided only if a chain of given entries joins its row to its column.
 fn first_undetermined(nodes: [Node], height: Size) -> Position? {
+  require height <= nodes.size
+  claim if result is none {
+    every i in 0..height {
+      every n in height..nodes.size { nodes[i].root == nodes[n].root }
+    }
+  }
+
   for row, node in nodes[..height] {
     if nodes[height..].find_where(other => other.root != node.root) is some(column) {
       return Position { row, column }
@@ -66,6 +94,9 @@ fn first_undetermined(nodes: [Node], height: Size) -> Position? {
 // The loop is the entry that doesn't fit, and the chain of entries from its column back to its row.
 fn conflict_at(misfit: Position, table: [List<Entry>], nodes: [Node]) -> Conflict {
   claim is_conflict(table, result.entries)
+  claim every other: Pattern { not fits(other, table) } by {
+    loops.conflict_fits_no_pattern(table, result.entries, other)
+  }
 
   cycle = [misfit.row] + forest.path(nodes, table.size + misfit.column, misfit.row)
   entries = List.filled_by(cycle.size - 1, k => entry_between(table, cycle[k], cycle[k + 1]))

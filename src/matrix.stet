@@ -20,7 +20,16 @@ pub Matrix is Equal
 // all those that are given, and fills in the blanks from them.
 pub fn Matrix.from_table(table: [List<Entry>]) -> Matrix fails TableError {
   claim if succeeds { fits(result.pattern, table) }
+  claim if succeeds {
+    every other: Pattern {
+      if fits(other, table) { result.pattern.is_like(other) }
+    }
+  }
+
   claim if fails :conflict(conflict) { is_conflict(table, conflict.entries) }
+  claim if fails :conflict(_) {
+    every other: Pattern { not fits(other, table) }
+  }
 
   first_row = table.first() else fail :empty
   width = first_row.size

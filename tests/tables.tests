@@ -1,4 +1,4 @@
-import dimensioned { Entry, Matrix, Position, RowSize }
+import dimensioned { Conflict, Entry, Matrix, Position, Quantity, RowSize }
 import dimensioned/units { meter, one, radian, second }
 
 fn refusal(table: [List<Entry>]) -> Text {
@@ -46,4 +46,122 @@ test "a table has to be a rectangle with something in it" {
   })
 
   expect refusal([[:blank, :blank], [:blank]]) == "row 1 has 1 entry, and should have 2"
+}
+
+// A table of the exponents of length, where none is a blank.
+type Exponents = List<List<Int?>>
+
+fn entries_of(exponents: Exponents) -> List<List<Entry>> {
+  exponents.map(row => row.map(cell => if cell is some(n) {
+    Entry.given(1.0, meter.power(n))
+  } else {
+    Entry.blank
+  }))
+}
+
+// Finds the ways to fill in a table by trying every exponent for every row, where the first row's
+// is
+// 0. The range is wide enough for a table of zeros and ones, and to show that a free row is free.
+fn completions(exponents: Exponents) -> List<Exponents> {
+  var choices: List<List<Int>> = [[0]]
+  for _ in 1..exponents.size {
+    choices = choices.flat_map(
+      rows => List.filled_by(2 * exponents.size - 1, n => rows + [n - exponents.size + 1])
+    )
+  }
+
+  choices.filter_map(rows => completion(exponents, rows))
+}
+
+// A column with no given entry stays blank.
+fn completion(exponents: Exponents, rows: [Int]) -> Exponents? {
+  var columns = List<Int?>.filled(exponents[0].size, none)
+  for i, row in exponents {
+    for j, cell in row {
+      exponent = cell else continue
+      if columns[j] is some(column) and column != rows[i] - exponent { return none }
+      columns[j] = rows[i] - exponent
+    }
+  }
+
+  rows.map(row => columns.map(column => column.map(known => row - known)))
+}
+
+fn expect_real_loop(conflict: Conflict, exponents: Exponents) {
+  positions = conflict.entries.map(entry => entry.position)
+  expect positions.size >= 4
+    and positions.size % 2 == 0
+    and Set.of(positions).size == positions.size
+
+  var implied = 0
+  for k, at in positions {
+    next = positions[(k + 1) % positions.size]
+    expect if k % 2 == 0 { at.column == next.column } else { at.row == next.row }
+    exponent = exponents[at.row][at.column] else panic("the loop has a blank")
+    expect conflict.entries[k].dimension == meter.power(exponent)
+    if k > 0 {
+      implied += if k % 2 == 1 { exponent } else { -exponent }
+    }
+  }
+
+  expect conflict.implied == meter.power(implied)
+    and conflict.implied != conflict.entries[0].dimension
+}
+
+fn expect_right_answer(exponents: Exponents) {
+  found = completions(exponents)
+  matrix = Matrix.from_table(entries_of(exponents)) catch e {
+    match e {
+      :conflict(conflict) => {
+        expect found.is_empty()
+        expect_real_loop(conflict, exponents)
+      }
+      :undetermined(at) => {
+        fillings = found.map(table => table[at.row][at.column])
+        expect fillings.any(filling => filling is none or filling != fillings[0])
+      }
+      else => panic("{e}")
+    }
+
+    return
+  }
+
+  expect found.size == 1
+  for i, row in found[0] {
+    for j, cell in row {
+      exponent = cell else panic("a blank was guessed")
+      value = if exponents[i][j] is none { 0.0 } else { 1.0 }
+      expect matrix.get(i, j) == Quantity(value, meter.power(exponent))
+    }
+  }
+}
+
+test "every small table gets the answer that a search gives" {
+  (height, width) = each((1, 3), (3, 1), (2, 4), (4, 2), (3, 3))
+  for code in 0..3.pow(height * width) {
+    digit_cells: [Int?; 3] = [none, 0, 1]
+    expect_right_answer(
+      List.filled_by(
+        height,
+        i => List.filled_by(width, j => digit_cells[code / 3.pow(i * width + j) % 3]),
+      )
+    )
+  }
+}
+
+test "a conflict is found around a loop through every row and column" {
+  size = 200
+  var exponents = List.filled(size, List<Int?>.filled(size, none))
+  for i in 0..size {
+    exponents[i][i] = i
+    exponents[i][(i + 1) % size] = if i == 7 { 0 } else { i }
+  }
+
+  _ = Matrix.from_table(entries_of(exponents)) catch :conflict(conflict) {
+    expect conflict.entries.size == 2 * size
+    expect_real_loop(conflict, exponents)
+    return
+  }
+
+  panic("the table was accepted")
 }
