@@ -58,6 +58,7 @@ pub TableError is Shown {
 pub type MatrixError =
   | different_shapes(Shape, Shape)
   | different_inner_sizes(Shape, Shape)
+  | not_square(Shape)
   // A sum would add these two dimensions at this position.
   | unlike_entries(Position, Dimension, Dimension)
   // A product's first entry would add up terms with these dimensions. They belong to its term 0,
@@ -69,6 +70,7 @@ pub MatrixError is Shown {
     match self {
       :different_shapes(left, right) => "a {left} matrix can't be added to a {right} one"
       :different_inner_sizes(left, right) => "a {left} matrix can't be multiplied by a {right} one"
+      :not_square(shape) => "a {shape} matrix isn't square"
       :unlike_entries(at, left, right) => "entry {at} of the sum would add {left} to {right}"
       :unlike_terms(term, first, other) =>
         "entry (0, 0) of the product would add {first} (term 0) to {other} (term {term})"

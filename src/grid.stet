@@ -17,6 +17,8 @@ internal fn Grid.at(self, row: Size, column: Size) -> F64 { @values[row * @width
 
 internal fn Grid.row(self, row: Size) -> [F64] { @values[row * @width..(row + 1) * @width] }
 
+internal fn Grid.is_finite(self) -> Bool { @values.all(value => value.is_finite()) }
+
 internal fn Grid.transposed(self) -> Grid {
   Grid.filled_by(@width, @height, (row, column) => @at(column, row))
 }

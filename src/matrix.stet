@@ -3,6 +3,7 @@
 
 import unicode
 import ./dimension { Dimension }
+import ./elimination
 import ./entries { Entry, fits }
 import ./errors { MatrixError, RowCount, RowSize, Shape, TableError }
 import ./grid { Grid }
@@ -139,6 +140,17 @@ pub fn Matrix.times(self, right: Matrix) -> Matrix fails MatrixError {
   claim if succeeds { result.pattern.is_product_of(@pattern, right.pattern) }
 
   Matrix { pattern: @pattern.times(right.pattern), grid: @grid.times(right.grid) }
+}
+
+// Every square matrix has a determinant. Its value is NaN if an entry is NaN or infinite.
+pub fn Matrix.determinant(self) -> Quantity fails MatrixError {
+  claim succeeds == @pattern.is_square()
+  claim if succeeds {
+    result.dimension.exact() == @pattern.diagonal_product(@pattern.rows.size)
+  }
+
+  dimension = @pattern.determinant()
+  Quantity(elimination.determinant(@grid), dimension)
 }
 
 // Writes a line for each row, with the columns lined up.

@@ -204,3 +204,37 @@ internal fn Pattern.times(self, right: Pattern) -> Pattern fails MatrixError {
 
   Pattern { rows: @rows.map(row => row.times(factor)), columns: right.columns }
 }
+
+internal spec fn Pattern.is_square(self) -> Bool { @rows.size == @columns.size }
+
+fn Pattern.check_square(self) fails MatrixError {
+  if @rows.size != @columns.size { fail :not_square(@shape()) }
+}
+
+// The product of the first few entries on the diagonal.
+internal spec fn Pattern.diagonal_product(self, count: Int) -> Powers {
+  require @is_square(), 0 <= count <= @rows.size
+
+  if count == 0 {
+    powers.one()
+  } else {
+    @diagonal_product(count - 1).times(@entry(count - 1, count - 1))
+  }
+}
+
+// Each term of a determinant takes one entry from every row and every column, so they all have the
+// dimension of the diagonal's.
+internal fn Pattern.determinant(self) -> Dimension fails MatrixError {
+  claim succeeds == @is_square()
+  claim if succeeds { result.exact() == @diagonal_product(@rows.size) }
+
+  @check_square()
+  var product = Dimension.one()
+  for k in 0..@rows.size {
+    invariant product.exact() == @diagonal_product(k)
+
+    product = product.times(@at(k, k))
+  }
+
+  product
+}

@@ -41,3 +41,13 @@ test "scaling multiplies every entry" {
     expect agrees(sample.matrix.scaled(factor.quantity()), expected)
   }
 }
+
+test "determinants agree with those done by hand" {
+  size = each(1..=4)
+  for sample in all_samples(size, size) {
+    expected = by_hand.determinant(sample.table) else panic("a determinant's terms are all alike")
+    expect sample.matrix.determinant()
+      .value_in(expected.halves.dimension())
+      .is_near(F64(expected.value), 1e-11)
+  }
+}

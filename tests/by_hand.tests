@@ -46,6 +46,25 @@ pub fn product(left: Table, right: Table) -> Table? {
   )
 }
 
+// Expands along the first row. Returns none if the terms are unlike.
+pub fn determinant(table: Table) -> Cell? {
+  if table.is_empty() {
+    return Cell { value: 1, halves: Halves { length: 0, time: 0 } }
+  }
+
+  var terms = List<Cell>()
+  for j, cell in table[0] {
+    term = cell.times(try determinant(without(table, 0, j)))
+    terms.push(Cell { ..term, value: if j % 2 == 0 { term.value } else { -term.value } })
+  }
+
+  total(terms)
+}
+
+pub fn without(table: Table, row: Size, column: Size) -> Table {
+  (table[..row] + table[row + 1..]).map(cells => cells[..column] + cells[column + 1..])
+}
+
 fn table_of(height: Size, width: Size, cell_at: fn(Size, Size) -> Cell?) -> Table? {
   var table = Table()
   for i in 0..height {

@@ -1,0 +1,114 @@
+// Elimination picks its pivots by size, but it means nothing to say that 2 m is larger than 1 s.
+// What can be compared is the terms of the determinant, which all have one dimension. So this finds
+// the largest term, by the Hungarian method, and scales the rows and columns until each of its
+// factors is near 1 and no entry is larger. The scales are powers of two, so they round nothing.
+
+import ./grid { Grid }
+
+// The entry (i, j) is to be multiplied by 2^(row_shifts[i] + column_shifts[j]).
+internal data Balance {
+  row_shifts: List<Int>,
+  column_shifts: List<Int>,
+  // For each column, the row that has its factor of the largest term.
+  matched_rows: List<Size>,
+}
+
+// Returns none if every term of the determinant has a zero in it. The numbers have to be finite.
+internal fn balance(grid: Grid) -> Balance? {
+  require grid.height == grid.width
+
+  size = grid.width
+  var matching = Matching {
+    magnitudes: grid.values.map(value => if value == 0.0 { none } else { some(value.frexp().1) }),
+    row_shifts: List.filled(size, 0),
+    column_shifts: List.filled(size, 0),
+    rows: List<Size?>.filled(size, none),
+  }
+
+  for row in 0..size {
+    if not matching.add(row) { return none }
+  }
+
+  matched_rows = matching.rows.map(row => row else panic("each row took a column of its own"))
+  Balance { row_shifts: matching.row_shifts, column_shifts: matching.column_shifts, matched_rows }
+}
+
+// In the rows that have been added, no shifted magnitude is above 0, and each matched one is 0.
+type Matching {
+  // The binary exponent of each entry, or none for a zero.
+  magnitudes: List<Int?>,
+  row_shifts: List<Int>,
+  column_shifts: List<Int>,
+  // The row that each column is matched with.
+  rows: List<Size?>,
+}
+
+// The cheapest known way to give a column to one of the rows that a search has reached.
+data Route {
+  // How far that row's entry is below 0.
+  gap: Int,
+  // The column that the row would give up, or none if it's the new row.
+  via: Size?,
+}
+
+// Matches one more row, moving others along the cheapest chain that ends at a free column.
+fn Matching.add(edit self, new_row: Size) -> Bool {
+  size = @rows.size
+  var routes = List<Route?>.filled(size, none), is_reached = List.filled(size, false)
+  var row = new_row, via: Size? = none
+  for _ in 0..size {
+    for column in 0..size {
+      if is_reached[column] { continue }
+      magnitude = @magnitudes[row * size + column] else continue
+      gap = -(magnitude + @row_shifts[row] + @column_shifts[column])
+      if routes[column] is some(known) and known.gap <= gap { continue }
+      routes[column] = Route { gap, via }
+    }
+
+    (nearest, gap) = @nearest_column(routes, is_reached) else return false
+    @row_shifts[new_row] += gap
+    for column in 0..size {
+      if is_reached[column] {
+        @row_shifts[@rows[column] else panic("the search only goes on from matched columns")] += gap
+        @column_shifts[column] -= gap
+      } else if edit routes[column] is some(route) {
+        route.gap -= gap
+      }
+    }
+
+    row = @rows[nearest] else {
+      @move_along(routes, nearest, new_row)
+      return true
+    }
+
+    is_reached[nearest] = true
+    via = nearest
+  }
+
+  panic("some column is still free")
+}
+
+// Returns the column with the smallest gap, and that gap. In a tie, a free column ends the search.
+fn Matching.nearest_column(self, routes: [Route?], is_reached: [Bool]) -> (Size, Int)? {
+  var nearest: (Size, Int)? = none
+  for column, known in routes {
+    route = known else continue
+    if is_reached[column] { continue }
+    (_, least) = nearest else (column, Int.max_value())
+    if route.gap < least or (route.gap == least and @rows[column] is none) {
+      nearest = (column, route.gap)
+    }
+  }
+
+  nearest
+}
+
+fn Matching.move_along(edit self, routes: [Route?], free_column: Size, new_row: Size) {
+  var column = free_column
+  while routes[column] is some(route) and route.via is some(previous) {
+    @rows[column] = @rows[previous]
+    column = previous
+  }
+
+  @rows[column] = new_row
+}
