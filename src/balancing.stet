@@ -3,6 +3,7 @@
 // the largest term, by the Hungarian method, and scales the rows and columns until each of its
 // factors is near 1 and no entry is larger. The scales are powers of two, so they round nothing.
 
+import ./centering { Standing }
 import ./grid { Grid }
 
 // The entry (i, j) is to be multiplied by 2^(row_shifts[i] + column_shifts[j]).
@@ -11,6 +12,17 @@ internal data Balance {
   column_shifts: List<Int>,
   // For each column, the row that has its factor of the largest term.
   matched_rows: List<Size>,
+  // For each row, how it competes to be a pivot.
+  standings: List<Standing>,
+}
+
+// Logarithms are kept as whole numbers of steps, so that the search's sums are exact. The steps
+// have to be fine, since their errors add up along a chain.
+const steps_per_doubling = 65_536
+
+fn magnitude_of(value: F64) -> Int? {
+  if value == 0.0 { return none }
+  (value.abs().log2() * F64(steps_per_doubling)).ceil().to_int() else panic("the value is finite")
 }
 
 // Returns none if every term of the determinant has a zero in it. The numbers have to be finite.
@@ -19,7 +31,7 @@ internal fn balance(grid: Grid) -> Balance? {
 
   size = grid.width
   var matching = Matching {
-    magnitudes: grid.values.map(value => if value == 0.0 { none } else { some(value.frexp().1) }),
+    magnitudes: grid.values.map(magnitude_of),
     row_shifts: List.filled(size, 0),
     column_shifts: List.filled(size, 0),
     rows: List<Size?>.filled(size, none),
@@ -30,12 +42,21 @@ internal fn balance(grid: Grid) -> Balance? {
   }
 
   matched_rows = matching.rows.map(row => row else panic("each row took a column of its own"))
-  Balance { row_shifts: matching.row_shifts, column_shifts: matching.column_shifts, matched_rows }
+  by_column = centering.standings(matched_rows.map(row => matching.gaps_in_doublings(row)))
+  Balance {
+    row_shifts: matching.row_shifts.map(shift => shift.floor_div(steps_per_doubling)),
+    column_shifts: matching.column_shifts.map(shift => shift.floor_div(steps_per_doubling)),
+    matched_rows,
+    standings: List.filled_by(
+      size,
+      row => by_column[matched_rows.find(row) else panic("every row is matched")],
+    ),
+  }
 }
 
 // In the rows that have been added, no shifted magnitude is above 0, and each matched one is 0.
 type Matching {
-  // The binary exponent of each entry, or none for a zero.
+  // The logarithm of each entry's size, or none for a zero.
   magnitudes: List<Int?>,
   row_shifts: List<Int>,
   column_shifts: List<Int>,
@@ -43,9 +64,21 @@ type Matching {
   rows: List<Size?>,
 }
 
+// How far an entry's shifted magnitude is below 0.
+fn Matching.gap(self, row: Size, column: Size) -> Int? {
+  magnitude = try @magnitudes[row * @rows.size + column]
+  0 - magnitude - @row_shifts[row] - @column_shifts[column]
+}
+
+fn Matching.gaps_in_doublings(self, row: Size) -> List<F64> {
+  List.filled_by(@rows.size, column => match @gap(row, column) {
+    some(gap) => F64(gap) / F64(steps_per_doubling)
+    none => F64.infinity()
+  })
+}
+
 // The cheapest known way to give a column to one of the rows that a search has reached.
 data Route {
-  // How far that row's entry is below 0.
   gap: Int,
   // The column that the row would give up, or none if it's the new row.
   via: Size?,
@@ -59,8 +92,7 @@ fn Matching.add(edit self, new_row: Size) -> Bool {
   for _ in 0..size {
     for column in 0..size {
       if is_reached[column] { continue }
-      magnitude = @magnitudes[row * size + column] else continue
-      gap = -(magnitude + @row_shifts[row] + @column_shifts[column])
+      gap = @gap(row, column) else continue
       if routes[column] is some(known) and known.gap <= gap { continue }
       routes[column] = Route { gap, via }
     }

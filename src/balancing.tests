@@ -5,12 +5,12 @@ test "no entry ends up above 1, and the matched ones are near it" (size: Order, 
   found = balance(grid)
   expect (found is not none) == has_term(grid, [])
 
-  Balance { row_shifts, column_shifts, matched_rows } = found else return
+  Balance { row_shifts, column_shifts, matched_rows, .. } = found else return
   expect matched_rows.sorted() == List.filled_by(size, i => i)
   for i in 0..size {
     for j in 0..size {
       scaled = grid.at(i, j).ldexp(row_shifts[i] + column_shifts[j]).abs()
-      expect scaled < 1.0 and (matched_rows[j] != i or scaled >= 0.5)
+      expect scaled <= 1.0 and (matched_rows[j] != i or scaled >= 0.25)
     }
   }
 }

@@ -1,6 +1,8 @@
 // Gaussian elimination on a balanced grid.
 
 import ./balancing { Balance }
+import ./centering { Standing }
+import ./errors { MatrixError }
 import ./grid { Grid, add_multiple }
 
 // A balanced grid with its rows reordered, as the product of a lower and an upper triangle.
@@ -24,8 +26,7 @@ fn factor(grid: Grid) -> Factors? {
     )
   )
   for k in 0..size {
-    best = pivot_row(rows, k)
-    if rows[best][k] == 0.0 { return none }
+    best = try pivot_row(rows, order, balance.standings, k)
     rows.swap(k, best)
     order.swap(k, best)
     for i in k + 1..size {
@@ -40,12 +41,16 @@ fn factor(grid: Grid) -> Factors? {
   Factors { rows, order, balance }
 }
 
-// Balancing is only good to a factor of 2, so a row has to win by more than that to displace the
-// one that it chose.
-fn pivot_row(rows: [List<F64>], k: Size) -> Size {
-  var best = k, to_beat = 2.0 * rows[k][k].abs()
-  for i in k + 1..rows.size {
-    if rows[i][k].abs() > to_beat { (best, to_beat) = (i, rows[i][k].abs()) }
+// Picks the row of row k's block with the largest weighted entry in column k, or none if they're
+// all zero. Weights are only good to a factor of 2, so a row has to win by that much to displace
+// row k.
+fn pivot_row(rows: [List<F64>], order: [Size], standings: [Standing], k: Size) -> Size? {
+  var best: Size? = none, to_beat = -F64.infinity()
+  for i in k..rows.size {
+    Standing { block, log_weight } = standings[order[i]]
+    if block != standings[order[k]].block { continue }
+    score = rows[i][k].abs().log2() + log_weight + if i == k { 1.0 } else { 0.0 }
+    if score > to_beat { (best, to_beat) = (i, score) }
   }
 
   best
@@ -73,4 +78,95 @@ fn sign_of(order: [Size]) -> F64 {
   var inversions = 0
   for i, row in order { inversions += order[..i].count(earlier => earlier > row) }
   if inversions % 2 == 0 { 1.0 } else { -1.0 }
+}
+
+internal fn inverse(grid: Grid) -> Grid fails MatrixError {
+  require grid.height == grid.width
+  claim if fails { fails :singular or fails :not_finite }
+
+  if not grid.is_finite() { fail :not_finite }
+  factors = factor(grid) else fail :singular
+  balanced = factors.inverse()
+  if not factors.is_clear_of_rounding(balanced) { fail :singular }
+
+  // The grid's rows are the inverse's columns, so their order and scales are undone there.
+  size = grid.width
+  Balance { row_shifts, column_shifts, .. } = factors.balance
+  var values = List.filled(size * size, 0.0)
+  for i, row in balanced {
+    for k, j in factors.order {
+      values[i * size + j] = row[k].ldexp(column_shifts[i] + row_shifts[j])
+    }
+  }
+
+  unbalanced = Grid { height: size, width: size, values }
+  if not unbalanced.is_finite() { fail :not_finite }
+  unbalanced
+}
+
+// The rows of the inverse of L U.
+fn Factors.inverse(self) -> List<List<F64>> {
+  size = @rows.size
+  var solved = List.filled(size, List.filled(size, 0.0))
+  for i, row in @rows {
+    solved[i][i] = 1.0
+    for k in 0..i {
+      solved.edit_two(
+        i,
+        k,
+        (target, known) => add_multiple(edit target[..=k], -row[k], known[..=k]),
+      )
+    }
+  }
+
+  for i, row in reverse @rows {
+    for k in i + 1..size {
+      solved.edit_two(i, k, (target, known) => add_multiple(edit target, -row[k], known))
+    }
+
+    // Adding 0 turns a -0 into a 0, which reads better when it's printed.
+    for edit value in solved[i] { value = value / row[i] + 0.0 }
+  }
+
+  solved
+}
+
+// Each round tightens the estimate below. Nearly every matrix that passes does so in the first two.
+const estimate_rounds = 16
+
+// Whether rounding is too small to be all that keeps the grid from being singular.
+//
+// Elimination gives the exact factors of a grid that's off by a small multiple of |L| |U|, where
+// the bars drop each entry's sign. No such error can make it singular if that multiple, times the
+// largest eigenvalue of |inverse| |L| |U|, is under 1. Unlike the usual condition number, that
+// eigenvalue doesn't change when rows and columns are scaled. It's at most the largest growth of
+// an entry in any positive vector.
+fn Factors.is_clear_of_rounding(self, inverse: [List<F64>]) -> Bool {
+  size = @rows.size
+
+  // This is the worst case up to a size of 16. Beyond that, it counts on errors partly canceling.
+  rounding = 2.0 * F64(size).sqrt() * F64.epsilon()
+  var probe = List.filled(size, 1.0)
+  for _ in 0..estimate_rounds {
+    upper = List.filled_by(size, i => unsigned_dot(@rows[i][i..], probe[i..]))
+    lower = List.filled_by(size, i => unsigned_dot(@rows[i][..i], upper[..i]) + upper[i])
+    grown = inverse.map(row => unsigned_dot(row, lower))
+
+    // A NaN or an infinity never passes this test.
+    if List.filled_by(size, i => grown[i] * rounding < probe[i]).all(is_small => is_small) {
+      return true
+    }
+
+    var total = 0.0
+    for value in grown { total += value }
+    probe = grown.map(value => value / total)
+  }
+
+  false
+}
+
+fn unsigned_dot(row: [F64], weights: [F64]) -> F64 {
+  var total = 0.0
+  for i, value in row { total += value.abs() * weights[i] }
+  total
 }

@@ -142,6 +142,20 @@ pub fn Matrix.times(self, right: Matrix) -> Matrix fails MatrixError {
   Matrix { pattern: @pattern.times(right.pattern), grid: @grid.times(right.grid) }
 }
 
+// The dimensions of any square matrix allow an inverse, though its numbers may not.
+pub fn Matrix.inverse(self) -> Matrix fails MatrixError {
+  claim if @pattern.is_square() {
+    succeeds or fails :singular or fails :not_finite
+  } else {
+    fails :not_square(_)
+  }
+
+  claim if succeeds { result.pattern.is_inverse_of(@pattern) }
+
+  pattern = @pattern.inverse()
+  Matrix { pattern, grid: elimination.inverse(@grid) }
+}
+
 // Every square matrix has a determinant. Its value is NaN if an entry is NaN or infinite.
 pub fn Matrix.determinant(self) -> Quantity fails MatrixError {
   claim succeeds == @pattern.is_square()

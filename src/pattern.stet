@@ -211,6 +211,23 @@ fn Pattern.check_square(self) fails MatrixError {
   if @rows.size != @columns.size { fail :not_square(@shape()) }
 }
 
+// An inverse maps vectors back again, so its rows are the original's columns, and vice versa.
+internal spec fn Pattern.is_inverse_of(self, other: Pattern) -> Bool {
+  @has_size(other.columns.size, other.rows.size) and every i in 0..@rows.size {
+    every j in 0..@columns.size {
+      @entry(i, j) == other.columns[i].exact().per(other.rows[j].exact())
+    }
+  }
+}
+
+internal fn Pattern.inverse(self) -> Pattern fails MatrixError {
+  claim succeeds == @is_square()
+  claim if succeeds { result.is_inverse_of(self) } else { fails :not_square(_) }
+
+  @check_square()
+  Pattern(@columns, @rows)
+}
+
 // The product of the first few entries on the diagonal.
 internal spec fn Pattern.diagonal_product(self, count: Int) -> Powers {
   require @is_square(), 0 <= count <= @rows.size

@@ -1,7 +1,7 @@
 // Compares the package with arithmetic by hand, on all small matrices over a few dimensions.
 
 import dimensioned { Matrix, Quantity }
-import ./by_hand { Cell, Halves, agrees, all_samples }
+import ./by_hand { Cell, Halves, Sample, agrees, all_samples }
 
 test "sums and differences agree with those done by hand" {
   (height, width) = each((1, 1), (1, 3), (3, 1), (2, 2))
@@ -49,5 +49,40 @@ test "determinants agree with those done by hand" {
     expect sample.matrix.determinant()
       .value_in(expected.halves.dimension())
       .is_near(F64(expected.value), 1e-11)
+  }
+}
+
+test "inverses agree with Cramer's rule" {
+  size = each(1..=4)
+  for sample in all_samples(size, size) { expect_cramers_inverse(sample) }
+}
+
+test "a matrix of small whole numbers is singular exactly when its determinant is 0" (
+  size: Order,
+  values: [Small; 36],
+) {
+  side = List.filled(size, Halves { length: 0, time: 0 })
+  expect_cramers_inverse(by_hand.sample(side, side, (i, j) => values[i * 6 + j]))
+}
+
+type Order = Int where 1 <= it <= 6
+type Small = Int where -7 <= it <= 7
+
+fn expect_cramers_inverse(sample: Sample) {
+  whole = by_hand.determinant(sample.table) else panic("a determinant's terms are all alike")
+  if whole.value == 0 {
+    expect sample.matrix.inverse() fails :singular
+    return
+  }
+
+  inverse = sample.matrix.inverse()
+  for i in 0..sample.table.size {
+    for j in 0..sample.table.size {
+      minor = by_hand.determinant(by_hand.without(sample.table, j, i)) else panic("as above")
+      expected = F64(if (i + j) % 2 == 0 { minor.value } else { -minor.value }) / F64(whole.value)
+      entry = inverse.get(i, j) else panic("the inverse is too small")
+      expect entry.dimension == minor.halves.minus(whole.halves).dimension()
+      expect entry.value.is_near(expected, 1e-9 * (1.0 + expected.abs()))
+    }
   }
 }

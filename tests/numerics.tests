@@ -1,6 +1,7 @@
 // Tries the floating-point work on matrices that are awkward for it.
 
 import dimensioned { Matrix, Shape }
+import random
 import dimensioned/units { one }
 
 fn plain(values: [List<F64>]) -> Matrix {
@@ -22,4 +23,143 @@ test "a determinant doesn't overflow on the way to an ordinary answer" {
     [0.0, 0.0, 1e-200, 0.0],
     [0.0, 0.0, 0.0, 3e-200],
   ]).is_near(3.0, 1e-14)
+}
+
+fn square(size: Size, value_at: fn(Size, Size) -> F64) -> Matrix {
+  Matrix.filled_by(List.filled(size, one), List.filled(size, one), value_at)
+}
+
+fn expect_inverts(matrix: Matrix, tolerance: F64) {
+  for i, row in matrix.inverse().times(matrix).values() {
+    for j, value in row {
+      expect value.is_near(if i == j { 1.0 } else { 0.0 }, tolerance)
+    }
+  }
+}
+
+expect plain([[1.0, 2.0]]).inverse() fails :not_square(Shape { rows: 1, columns: 2 })
+expect plain([[F64.nan()]]).inverse() fails :not_finite
+expect plain([[1e-320]]).inverse() fails :not_finite
+expect "{plain([[-2.0, 0.0], [0.0, 4.0]]).inverse()}" == "-0.5  0\n0     0.25"
+
+test "a matrix that only rounding keeps from being singular is refused" {
+  expect plain([[1.0, 2.0, 3.0], [4.0, 5.0, 6.0], [7.0, 8.0, 9.0]]).inverse() fails :singular
+  expect plain([[0.1, 0.2, 0.3], [0.4, 0.5, 0.6], [0.7, 0.8, 0.9]]).inverse() fails :singular
+  expect square(14, (i, j) => 1.0 / F64(i + j + 1)).inverse() fails :singular
+}
+
+test "a product through a narrower matrix is singular, however it's scaled" {
+  size = each(2, 3, 4, 6, 10, 40)
+  var rng = random.new(u64(size))
+  for _ in 0..4000 / size {
+    // Some are sparse, so that elimination has to fill in zeros.
+    zeros = rng.below(3)
+    tall = List.filled_by(size, _ => List.filled_by(size - 1, _ => whole_number(edit rng, zeros)))
+    wide = List.filled_by(size - 1, _ => List.filled_by(size, _ => whole_number(edit rng, zeros)))
+    expect scales(edit rng, size)
+      .times(plain(tall).times(plain(wide)))
+      .times(scales(edit rng, size))
+      .inverse() fails :singular
+  }
+}
+
+fn whole_number(edit rng: random.Rng, zeros_in_three: Int) -> F64 {
+  if rng.below(3) < zeros_in_three { 0.0 } else { F64(rng.below(19) - 9) }
+}
+
+// A diagonal of numbers between 1e-60 and 1e60.
+fn scales(edit rng: random.Rng, size: Size) -> Matrix {
+  square(size, (i, j) => if i == j { 10.0.pow(120.0 * rng.float() - 60.0) } else { 0.0 })
+}
+
+test "a change of scale doesn't spoil an inverse" {
+  size = each(2, 3, 4, 6, 10, 40)
+  var rng = random.new(u64(size))
+  for _ in 0..2000 / size {
+    // This is well conditioned, with its large entries off the diagonal and some tiny or zero ones.
+    shift = rng.below(size)
+    base = square(size, (i, j) => if (i + shift) % size == j {
+      F64(size)
+    } else {
+      (rng.float() - 0.5) * [0.0, 1e-20, 1.0][rng.below(3)]
+    })
+
+    left = scales(edit rng, size)
+    right = scales(edit rng, size)
+    recovered = right.times(left.times(base).times(right).inverse()).times(left)
+    for row in recovered.minus(base.inverse()).values() {
+      expect row.all(error => error.abs() < 1e-13)
+    }
+  }
+}
+
+test "a matrix that's awkward but invertible isn't refused" {
+  expect_inverts(plain([[1.0, 1.0], [1.0, 1.0 + 1e-12]]), 1e-3)
+  expect_inverts(square(9, (i, j) => 1.0 / F64(i + j + 1)), 1e-4)
+
+  // This one's inverse has entries up to 2^99, and the next one's own entries fall below 1e-300.
+  expect_inverts(
+    square(100, (i, j) => if i == j { 1.0 } else if i == j - 1 { -2.0 } else { 0.0 }),
+    0.0,
+  )
+  expect_inverts(square(40, (i, j) => (-F64((i - j) * (i - j))).exp()), 1e-14)
+}
+
+// The textbook method, which is reliable on a well-conditioned matrix whose entries are of one
+// scale.
+fn gauss_jordan(values: [List<F64>]) -> List<List<F64>> {
+  size = values.size
+  var rows =
+    List.filled_by(size, i => values[i] + List.filled_by(size, j => if i == j { 1.0 } else { 0.0 }))
+  for k in 0..size {
+    rows.swap(k, k + (rows[k..].find_max_by(row => row[k].abs()) else panic("row k is there")))
+    pivot = rows[k].map(value => value / rows[k][k])
+    rows = List.filled_by(size, i => if i == k {
+      pivot
+    } else {
+      List.filled_by(2 * size, j => rows[i][j] - rows[i][k] * pivot[j])
+    })
+  }
+
+  rows.map(row => copy row[size..])
+}
+
+type Family = dense | sparse | banded | constant_diagonals | bell_curve | nearly_triangular
+
+fn member_of(family: Family, size: Size, edit rng: random.Rng) -> Matrix {
+  diagonals = List.filled_by(7, _ => rng.float() - 0.5)
+  spread = 0.5 + 4.0 * rng.float()
+  square(size, (i, j) => {
+    noise = rng.float() - 0.5
+    match family {
+      :dense => noise
+      :sparse => if i == j or rng.below(size) < 3 { noise } else { 0.0 }
+      :banded => if -2 <= i - j <= 3 { noise } else { 0.0 }
+      :constant_diagonals => diagonals.get(i - j + 3) else 0.0
+      :bell_curve => (-F64((i - j) * (i - j)) / spread).exp()
+      :nearly_triangular => if i == j { 1.0 + noise } else if i > j { noise * 1e-18 } else { noise }
+    }
+  })
+}
+
+test "a scaled matrix's inverse is the one that the textbook gives for the unscaled matrix" {
+  family = each(Family.all)
+  var rng = random.new(7), compared = 0
+  for _ in 0..60 {
+    size = 2 + rng.below(30)
+    base = member_of(family, size, edit rng)
+    expected = gauss_jordan(base.values())
+    if not expected.all(row => row.all(value => value.abs() < 1e4)) { continue }
+
+    left = scales(edit rng, size)
+    right = scales(edit rng, size)
+    recovered = right.times(left.times(base).times(right).inverse()).times(left)
+    for row in recovered.minus(plain(expected)).values() {
+      expect row.all(error => error.abs() < 1e-6)
+    }
+
+    compared += 1
+  }
+
+  expect compared >= 20
 }
