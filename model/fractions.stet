@@ -152,3 +152,10 @@ pub proof fn negation_cancels(a: Fraction) {
   same_number(0, a.denominator * a.denominator, 0, 1)
   whole_is_reduced(0)
 }
+
+pub proof fn times_next_whole(a: Fraction, n: Int) {
+  claim a.times(whole(n + 1)) == a.times(whole(n)).plus(a)
+
+  plus_reduced(a.numerator * n, a.denominator, a)
+  factor_cancels(a.numerator * (n + 1), a.denominator, a.denominator)
+}

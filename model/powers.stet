@@ -65,7 +65,32 @@ pub proof fn inverse_cancels(a: Powers) {
   }
 }
 
-// The rest follows from the four laws above.
+pub proof fn first_power(a: Powers) {
+  claim a.power(fractions.whole(1)) == a
+
+  unfold a.power(fractions.whole(1))
+}
+
+pub proof fn next_power(a: Powers, n: Int) {
+  claim a.power(fractions.whole(n + 1)) == a.power(fractions.whole(n)).times(a)
+
+  prove every i in 0..base_count {
+    a.power(fractions.whole(n + 1)).exponents[i]
+      == a.power(fractions.whole(n)).times(a).exponents[i]
+  } by {
+    fractions.times_next_whole(a.exponents[i], n)
+  }
+}
+
+// The rest follows from the laws above.
+
+pub proof fn factors_swap(a: Powers, b: Powers, c: Powers) {
+  claim a.times(b).times(c) == a.times(c).times(b)
+
+  associates(a, b, c)
+  associates(a, c, b)
+  commutes(b, c)
+}
 
 pub proof fn division_undoes(a: Powers, b: Powers) {
   claim a.times(b).per(b) == a, a.per(b).times(b) == a

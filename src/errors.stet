@@ -64,6 +64,9 @@ pub type MatrixError =
   // A product's first entry would add up terms with these dimensions. They belong to its term 0,
   // and to the term with this number.
   | unlike_terms(Size, Dimension, Dimension)
+  // A matrix can't be multiplied by itself, since its diagonal has these two dimensions. They're in
+  // row 0, and in the row with this number.
+  | unlike_diagonal(Size, Dimension, Dimension)
   // There's no inverse, or rounding errors are too large to tell.
   | singular
   // The matrix or its inverse has a NaN or an infinity.
@@ -78,6 +81,7 @@ pub MatrixError is Shown {
       :unlike_entries(at, left, right) => "entry {at} of the sum would add {left} to {right}"
       :unlike_terms(term, first, other) =>
         "entry (0, 0) of the product would add {first} (term 0) to {other} (term {term})"
+      :unlike_diagonal(row, first, other) => "a power needs one dimension on the diagonal, but (0, 0) is {first} and ({row}, {row}) is {other}"
       :singular => "the matrix is singular, or too nearly so to invert"
       :not_finite => "the matrix or its inverse has an entry that isn't finite"
     }

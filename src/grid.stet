@@ -47,6 +47,24 @@ internal fn Grid.times(self, right: Grid) -> Grid {
   Grid { height: @height, width, values }
 }
 
+internal fn Grid.identity(size: Size) -> Grid {
+  Grid.filled_by(size, size, (row, column) => if row == column { 1.0 } else { 0.0 })
+}
+
+// This takes about log n products, by squaring once for each bit of n after the highest.
+internal fn Grid.power(self, n: u64) -> Grid {
+  require @height == @width
+
+  if n == 0 { return Grid.identity(@height) }
+  var product = copy self
+  for bit in reverse 0..63 - Int(n.leading_zeros()) {
+    product = product.times(product)
+    if (n >> bit) & 1 == 1 { product = product.times(self) }
+  }
+
+  product
+}
+
 // Working a whole row at a time reads memory in order, and lets the compiler use vectors.
 internal fn add_multiple(edit target: [F64], factor: F64, source: [F64]) {
   require target.size == source.size

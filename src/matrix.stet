@@ -156,6 +156,26 @@ pub fn Matrix.inverse(self) -> Matrix fails MatrixError {
   Matrix { pattern, grid: elimination.inverse(@grid) }
 }
 
+// Multiplies a square matrix by itself n times, or its inverse if n is negative. Its whole diagonal
+// has to have one dimension, unless n is 1 or -1, which take no product.
+pub fn Matrix.power(self, n: Int) -> Matrix fails MatrixError {
+  claim if n >= 2 or n == 0 { succeeds == can_multiply(@pattern, @pattern) }
+  claim if n <= -2 {
+    (succeeds or fails :singular or fails :not_finite) == can_multiply(@pattern, @pattern)
+  }
+
+  claim if n != 1 and n != -1 and succeeds { result.pattern.is_power_of(@pattern, n) }
+
+  if n == -1 { return @inverse() }
+  if n == 1 and @grid.height == @grid.width { return self }
+  pattern = @pattern.power(n)
+  count = u64(i128(n).abs())
+  Matrix {
+    pattern,
+    grid: if n < 0 { elimination.inverse(@grid).power(count) } else { @grid.power(count) },
+  }
+}
+
 // Every square matrix has a determinant. Its value is NaN if an entry is NaN or infinite.
 pub fn Matrix.determinant(self) -> Quantity fails MatrixError {
   claim succeeds == @pattern.is_square()

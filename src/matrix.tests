@@ -87,3 +87,30 @@ test "a refusal reads as a sentence" {
   expect "{MatrixError.unlike_terms(2, meter, speed)}"
     == "entry (0, 0) of the product would add m (term 0) to m/s (term 2)"
 }
+
+test "a motion can be repeated and undone, however often" {
+  expect "{motion().power(6)}" == "1      3 s\n0 1/s  1"
+  expect "{motion().power(-6)}" == "1      -3 s\n0 1/s  1"
+  expect motion().power(0) == Matrix.identity([meter, speed])
+  expect motion().power(Int.min_value()).get(0, 1) == Quantity(-(2.0.powi(62)), second)
+}
+
+test "a power of a rate has the power of its dimension" {
+  rate = motion().scaled(Quantity(1.0, second.inverse()))
+  expect "{rate.power(3)}" == "1 1/s^3  1.5 1/s^2\n0 1/s^4  1 1/s^3"
+}
+
+test "a covariance has an inverse, but no square" {
+  covariance = Matrix([meter, speed], [meter.inverse(), speed.inverse()], [[4.0, 0.0], [0.0, 1.0]])
+  expect covariance.power(1) == covariance and covariance.power(-1) == covariance.inverse()
+  expect covariance.power(each(-2, 0, 2, 3)) fails :unlike_diagonal(
+    1,
+    meter.power(2),
+    speed.power(2),
+  )
+  expect "{MatrixError.unlike_diagonal(1, meter, speed)}"
+    == "a power needs one dimension on the diagonal, but (0, 0) is m and (1, 1) is m/s"
+}
+
+expect sensor().power(each(-2..=2)) fails :not_square(Shape { rows: 3, columns: 2 })
+expect Matrix([one], [one], [[0.0]]).power(-2) fails :singular

@@ -1,5 +1,6 @@
 // The dimensions of a matrix, without its numbers.
 
+import ../model/fractions
 import ../model/powers { Powers }
 import ./dimension { Dimension }
 import ./errors { MatrixError, Position, Shape }
@@ -254,4 +255,47 @@ internal fn Pattern.determinant(self) -> Dimension fails MatrixError {
   }
 
   product
+}
+
+// A matrix can be multiplied by itself exactly when its whole diagonal has one dimension.
+fn Pattern.check_squarable(self) fails MatrixError {
+  claim succeeds == can_multiply(self, self)
+  claim succeeds or fails :not_square(_) or fails :unlike_diagonal(_, _, _)
+
+  @check_square()
+  first = @at(0, 0)
+  for k in 1..@rows.size {
+    invariant every n in 0..k { @entry(n, n) == first.exact() }
+
+    other = @at(k, k)
+    proof other.equals_by_value(first)
+    if other != first {
+      prove term(self, self, 0, k, 0) != term(self, self, 0, 0, 0) by {
+        powers.factors_cancel(@rows[0].exact(), other.exact(), first.exact(), @columns[0].exact())
+      }
+
+      fail :unlike_diagonal(k, first, other)
+    }
+  }
+}
+
+// Each further factor of a matrix multiplies all the entries by the diagonal's dimension.
+internal spec fn Pattern.is_power_of(self, base: Pattern, n: Int) -> Bool {
+  corner = base.entry(0, 0)
+  @has_size(base.rows.size, base.columns.size) and every i in 0..@rows.size {
+    every j in 0..@columns.size {
+      @entry(i, j) == base.entry(i, j).times(corner.power(fractions.whole(n)).per(corner))
+    }
+  }
+}
+
+internal fn Pattern.power(self, n: Int) -> Pattern fails MatrixError {
+  claim succeeds == can_multiply(self, self)
+  claim if succeeds { result.is_power_of(self, n) }
+  claim succeeds or fails :not_square(_) or fails :unlike_diagonal(_, _, _)
+
+  @check_squarable()
+  corner = @at(0, 0)
+  proof fractions.whole_is_reduced(n)
+  @scaled(corner.power(n).per(corner))
 }

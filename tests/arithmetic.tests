@@ -1,7 +1,7 @@
 // Compares the package with arithmetic by hand, on all small matrices over a few dimensions.
 
 import dimensioned { Matrix, Quantity }
-import ./by_hand { Cell, Halves, Sample, agrees, all_samples }
+import ./by_hand { Cell, Halves, Sample, Table, agrees, all_samples }
 
 test "sums and differences agree with those done by hand" {
   (height, width) = each((1, 1), (1, 3), (3, 1), (2, 2))
@@ -83,6 +83,21 @@ fn expect_cramers_inverse(sample: Sample) {
       entry = inverse.get(i, j) else panic("the inverse is too small")
       expect entry.dimension == minor.halves.minus(whole.halves).dimension()
       expect entry.value.is_near(expected, 1e-9 * (1.0 + expected.abs()))
+    }
+  }
+}
+
+test "powers agree with products done by hand" {
+  size = each(1..=3)
+  for sample in all_samples(size, size) {
+    var expected: Table? = sample.table
+    for n in 2..=6 {
+      expected = if expected is some(table) { by_hand.product(table, sample.table) } else { none }
+      if expected is some(table) {
+        expect agrees(sample.matrix.power(n), table)
+      } else {
+        expect sample.matrix.power(n) fails :unlike_diagonal(_, _, _)
+      }
     }
   }
 }
