@@ -8,12 +8,14 @@ import ./src/errors
 import ./src/exponent
 import ./src/matrix
 import ./src/quantity
+import ./src/vector
 
 pub type Exponent = exponent.Exponent
 pub type Base = dimension.Base
 pub type Dimension = dimension.Dimension
 pub type Quantity = quantity.Quantity
 pub type Unlike = quantity.Unlike
+pub type Vector = vector.Vector
 pub type Matrix = matrix.Matrix
 pub type Shape = errors.Shape
 pub type TableError = errors.TableError

@@ -11,6 +11,7 @@ import ./inference
 import ./loops { is_conflict }
 import ./pattern { Pattern, can_multiply }
 import ./quantity { Quantity }
+import ./vector { Vector }
 
 pub type Matrix { internal readonly pattern: Pattern, grid: Grid }
   where grid.height == pattern.rows.size and grid.width == pattern.columns.size
@@ -72,6 +73,20 @@ pub fn Matrix.identity(dimensions: [Dimension]) -> Matrix fails TableError {
   Matrix.filled_by(dimensions, dimensions, (row, column) => if row == column { 1.0 } else { 0.0 })
 }
 
+// The covariance of independent errors with these standard deviations.
+pub fn Matrix.covariance(deviations: Vector) -> Matrix {
+  products = deviations.outer(deviations)
+  size = deviations.size()
+  Matrix {
+    ..products,
+    grid: Grid.filled_by(size, size, (row, column) => if row == column {
+      products.grid.at(row, row)
+    } else {
+      0.0
+    }),
+  }
+}
+
 fn check_row_sizes<T>(table: [List<T>], expected: Size) fails TableError {
   if table.find_where(row => row.size != expected) is some(row) {
     fail :wrong_row_size(RowSize { row, found: table[row].size, expected })
@@ -95,7 +110,7 @@ pub fn Matrix.get(self, row: Int, column: Int) -> Quantity? {
   if 0 <= row < @grid.height and 0 <= column < @grid.width { @at(row, column) } else { none }
 }
 
-fn Matrix.at(self, row: Size, column: Size) -> Quantity {
+internal fn Matrix.at(self, row: Size, column: Size) -> Quantity {
   Quantity(@grid.at(row, column), @pattern.at(row, column))
 }
 
@@ -140,6 +155,16 @@ pub fn Matrix.times(self, right: Matrix) -> Matrix fails MatrixError {
   claim if succeeds { result.pattern.is_product_of(@pattern, right.pattern) }
 
   Matrix { pattern: @pattern.times(right.pattern), grid: @grid.times(right.grid) }
+}
+
+// The product of this matrix and a vector.
+pub fn Matrix.apply(self, input: Vector) -> Vector fails MatrixError {
+  claim succeeds == can_multiply(@pattern, input.column.pattern)
+  claim if succeeds {
+    result.column.pattern.is_product_of(@pattern, input.column.pattern)
+  }
+
+  vector.product(self, input)
 }
 
 // The dimensions of any square matrix allow an inverse, though its numbers may not.
