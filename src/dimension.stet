@@ -1,6 +1,5 @@
 // Physical dimensions, such as length per time.
 
-import arrays
 import ../model/fractions
 import ../model/powers { Powers, base_count }
 import ./exponent { Exponent }
@@ -46,7 +45,7 @@ internal proof fn Dimension.equals_by_value(self, other: Dimension) {
 pub fn Dimension.one() -> Dimension {
   claim result.exact() == powers.one()
 
-  Dimension { exponents: arrays.filled_by(_ => Exponent.whole(0)) }
+  Dimension { exponents: [Exponent.whole(0); base_count] }
 }
 
 pub fn Dimension.of(base: Base) -> Dimension {
@@ -60,7 +59,16 @@ pub fn Dimension.exponent(self, base: Base) -> Exponent { @exponents[Int(base)] 
 pub fn Dimension.times(self, other: Dimension) -> Dimension {
   claim result.exact() == @exact().times(other.exact())
 
-  Dimension { exponents: arrays.filled_by(i => @exponents[i].plus(other.exponents[i])) }
+  var exponents = copy @exponents
+  for i in 0..base_count {
+    invariant every k in 0..i {
+      exponents[k].exact() == @exponents[k].exact().plus(other.exponents[k].exact())
+    }
+
+    exponents[i] = @exponents[i].plus(other.exponents[i])
+  }
+
+  Dimension { exponents }
 }
 
 pub fn Dimension.per(self, other: Dimension) -> Dimension {
@@ -81,7 +89,16 @@ pub fn Dimension.power(self, numerator: Int, denominator: Int = 1) -> Dimension 
   claim result.exact() == @exact().power(fractions.reduced(numerator, denominator))
 
   n = Exponent.fraction(numerator, denominator)
-  Dimension { exponents: arrays.filled_by(i => @exponents[i].times(n)) }
+  var exponents = copy @exponents
+  for i in 0..base_count {
+    invariant every k in 0..i {
+      exponents[k].exact() == @exponents[k].exact().times(n.exact())
+    }
+
+    exponents[i] = @exponents[i].times(n)
+  }
+
+  Dimension { exponents }
 }
 
 // Writes a dimension as in "m/s^2", "kg m^2/(s^3 A)", "1/s^(1/2)" or "1".

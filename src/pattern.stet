@@ -203,7 +203,7 @@ internal fn Pattern.times(self, right: Pattern) -> Pattern fails MatrixError {
     }
   }
 
-  Pattern { rows: @rows.map(row => row.times(factor)), columns: right.columns }
+  Pattern { rows: @rows.map(row => row.times(factor)), columns: copy right.columns }
 }
 
 internal spec fn Pattern.is_square(self) -> Bool { @rows.size == @columns.size }
