@@ -37,7 +37,7 @@ pub data LoopEntry { position: Position, dimension: Dimension }
 pub Conflict is Shown {
   fn text(self) -> Text {
     listed = @entries.map(entry => "{entry.position} is {entry.dimension}").join(", ")
-    "these entries conflict: {listed}. The others would make the first {@implied}"
+    "these dimensions conflict: {listed}. The others would make the first {@implied}"
   }
 }
 

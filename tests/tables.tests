@@ -19,14 +19,14 @@ test "blanks get their dimensions from the other entries" {
 
 test "a table that fits no pattern is refused with a loop" {
   expect refusal([[:given(1.0, one), :given(0.5, second)], [:given(0.0, second), :given(1.0, one)]])
-    == "these entries conflict: (1, 1) is 1, (0, 1) is s, (0, 0) is 1, (1, 0) is s. "
+    == "these dimensions conflict: (1, 1) is 1, (0, 1) is s, (0, 0) is 1, (1, 0) is s. "
       + "The others would make the first s^2"
 }
 
 test "a loop can be longer than a rectangle" {
   fine: Entry = :given(1.0, one)
   expect refusal([[fine, fine, :blank], [:blank, fine, fine], [:given(1.0, meter), :blank, fine]])
-    == "these entries conflict: (1, 2) is 1, (2, 2) is 1, (2, 0) is m, (0, 0) is 1, (0, 1) is 1, "
+    == "these dimensions conflict: (1, 2) is 1, (2, 2) is 1, (2, 0) is m, (0, 0) is 1, (0, 1) is 1, "
       + "(1, 1) is 1. The others would make the first 1/m"
 }
 
