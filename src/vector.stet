@@ -1,6 +1,7 @@
 // A vector is a matrix with one column, so it follows the same rules and is refused in the same
 // ways.
 
+import ../model/powers
 import ./dimension { Dimension }
 import ./errors { MatrixError, TableError }
 import ./matrix { Matrix }
@@ -20,9 +21,21 @@ pub fn Vector.of(entries: [Quantity]) -> Vector fails TableError {
 pub fn Vector.size(self) -> Size { @column.shape().rows }
 
 // Entries count from 0. Returns none for an index outside the vector.
-pub fn Vector.get(self, index: Int) -> Quantity? { @column.get(index, 0) }
+pub fn Vector.get(self, index: Int) -> Quantity? {
+  claim (result is not none) == (0 <= index < @size())
+  claim if result is some(entry) { entry.dimension.exact() == @column.pattern.entry(index, 0) }
 
-pub fn Vector.dimensions(self) -> [Dimension] { @column.row_dimensions() }
+  @column.get(index, 0)
+}
+
+pub fn Vector.dimensions(self) -> [Dimension] {
+  claim result.size == @size()
+  claim every i in 0..@size() { result[i].exact() == @column.pattern.entry(i, 0) } by {
+    powers.dividing_by_one(@column.pattern.rows[i].exact())
+  }
+
+  @column.row_dimensions()
+}
 
 // The bare numbers.
 pub fn Vector.values(self) -> List<F64> { @column.values().map(row => row[0]) }

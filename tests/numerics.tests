@@ -163,3 +163,16 @@ test "a scaled matrix's inverse is the one that the textbook gives for the unsca
 
   expect compared >= 20
 }
+
+test "any numbers at all give a finite inverse or a refusal" (numbers: [F64; 9]) {
+  matrix = square(3, (i, j) => numbers[i * 3 + j])
+  is_finite = numbers.all(number => number.is_finite())
+  expect matrix.determinant().value.is_nan() != is_finite
+
+  inverse = matrix.inverse() catch e {
+    expect e is :not_finite or (e is :singular and is_finite)
+    return
+  }
+
+  expect is_finite and inverse.values().all(row => row.all(value => value.is_finite()))
+}
