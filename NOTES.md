@@ -20,3 +20,17 @@
 6. A matrix can be squared exactly when its dimensions permit it.
 7. I never get rounding noise in place of an inverse, and a matrix isn't called singular just because
    its rows or columns differ in scale.
+
+## Other rules that a user would notice
+- Only the ratios of rows to columns matter, so `row_dimensions` and `column_dimensions` are scaled to
+  make the first column's 1. They may differ from those that were passed in, by one common factor.
+- A zero has a dimension like any other number, so 0 m can't be added to 1 s.
+- A table that has both a conflict and an undetermined blank is refused for the conflict.
+- An empty vector or matrix is refused, and so is a table whose rows differ in length.
+- Any square matrix has the powers 1 and -1, if its numbers allow. The power 0 needs a matrix that can
+  be squared, since otherwise the identities on its left and its right differ.
+- NaNs and infinities pass through sums and products as they do for floats. They make a determinant
+  NaN. An inverse is refused if it or the matrix has one.
+- A singular matrix's determinant may be a rounding error instead of exactly 0.
+- In an inverse, an entry that's over 10^308 times smaller than others in its row may count as 0.
+- There are eight base dimensions: the SI's seven, and angle. A count such as pixels is a pure number.
