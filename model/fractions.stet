@@ -28,10 +28,7 @@ proof fn gcd_scales(a: Int, b: Int, factor: Int) {
   decreases b
   claim gcd(a * factor, b * factor) == gcd(a, b) * factor
 
-  if b > 0 {
-    division_is_unique(a * factor, b * factor, a / b, a % b * factor)
-    gcd_scales(b, a % b, factor)
-  }
+  if b > 0 { gcd_scales(b, a % b, factor) }
 }
 
 // The fraction n/d in lowest terms.
@@ -56,13 +53,10 @@ proof fn factor_cancels(n: Int, d: Int, factor: Int) {
 
   size = max(n, -n)
   common = gcd(size, d)
-  prove max(n * factor, -(n * factor)) == size * factor
   gcd_scales(size, d, factor)
   gcd_divides(size, d)
   division_is_unique(size * factor, common * factor, size / common, 0)
   division_is_unique(d * factor, common * factor, d / common, 0)
-  unfold reduced(n, d)
-  unfold reduced(n * factor, d * factor)
 }
 
 // A number has only one form in lowest terms.
@@ -76,11 +70,7 @@ pub proof fn same_number(n: Int, d: Int, other_n: Int, other_d: Int) {
 
 pub spec fn whole(n: Int) -> Fraction { Fraction { numerator: n, denominator: 1 } }
 
-pub proof fn whole_is_reduced(n: Int) {
-  claim reduced(n, 1) == whole(n)
-
-  unfold reduced(n, 1)
-}
+pub proof fn whole_is_reduced(n: Int) { claim reduced(n, 1) == whole(n) }
 
 pub spec fn Fraction.is_reduced(self) -> Bool { self == reduced(@numerator, @denominator) }
 
@@ -150,7 +140,6 @@ pub proof fn negation_cancels(a: Fraction) {
 
   plus_reduced(-a.numerator, a.denominator, a)
   same_number(0, a.denominator * a.denominator, 0, 1)
-  whole_is_reduced(0)
 }
 
 pub proof fn times_next_whole(a: Fraction, n: Int) {

@@ -34,12 +34,7 @@ pub spec fn Powers.inverse(self) -> Powers { @power(fractions.whole(-1)) }
 
 pub spec fn Powers.per(self, other: Powers) -> Powers { @times(other.inverse()) }
 
-pub proof fn commutes(a: Powers, b: Powers) {
-  claim a.times(b) == b.times(a)
-
-  unfold a.times(b)
-  unfold b.times(a)
-}
+pub proof fn commutes(a: Powers, b: Powers) { claim a.times(b) == b.times(a) }
 
 pub proof fn associates(a: Powers, b: Powers, c: Powers) {
   claim a.times(b).times(c) == a.times(b.times(c))
@@ -51,11 +46,7 @@ pub proof fn associates(a: Powers, b: Powers, c: Powers) {
   }
 }
 
-pub proof fn one_changes_nothing(a: Powers) {
-  claim a.times(one()) == a
-
-  unfold a.times(one())
-}
+pub proof fn one_changes_nothing(a: Powers) { claim a.times(one()) == a }
 
 pub proof fn inverse_cancels(a: Powers) {
   claim a.per(a) == one()
@@ -65,11 +56,7 @@ pub proof fn inverse_cancels(a: Powers) {
   }
 }
 
-pub proof fn first_power(a: Powers) {
-  claim a.power(fractions.whole(1)) == a
-
-  unfold a.power(fractions.whole(1))
-}
+pub proof fn first_power(a: Powers) { claim a.power(fractions.whole(1)) == a }
 
 pub proof fn next_power(a: Powers, n: Int) {
   claim a.power(fractions.whole(n + 1)) == a.power(fractions.whole(n)).times(a)
@@ -88,14 +75,12 @@ pub proof fn factors_swap(a: Powers, b: Powers, c: Powers) {
   claim a.times(b).times(c) == a.times(c).times(b)
 
   associates(a, b, c)
-  associates(a, c, b)
   commutes(b, c)
 }
 
 pub proof fn division_undoes(a: Powers, b: Powers) {
   claim a.times(b).per(b) == a, a.per(b).times(b) == a
 
-  associates(a, b, b.inverse())
   associates(a, b.inverse(), b)
   commutes(b, b.inverse())
   inverse_cancels(b)
@@ -143,6 +128,7 @@ pub proof fn ratios_regroup(a: Powers, b: Powers, c: Powers, d: Powers) {
 pub proof fn factors_cancel(a: Powers, x: Powers, y: Powers, d: Powers) {
   claim (a.times(x).per(d) == a.times(y).per(d)) == (x == y)
 
+  // Multiply both sides by d, and then divide them by a.
   division_undoes(a.times(x), d)
   division_undoes(a.times(y), d)
   commutes(a, x)
@@ -154,7 +140,6 @@ pub proof fn factors_cancel(a: Powers, x: Powers, y: Powers, d: Powers) {
 pub proof fn factor_moves_out(a: Powers, factor: Powers, b: Powers) {
   claim a.times(factor).per(b) == a.per(b).times(factor)
 
-  associates(a, factor, b.inverse())
   associates(a, b.inverse(), factor)
   commutes(factor, b.inverse())
 }
@@ -163,7 +148,6 @@ pub proof fn divisors_cancel(a: Powers, x: Powers, y: Powers) {
   claim (a.per(x) == a.per(y)) == (x == y)
 
   division_undoes(a, x)
-  division_undoes(a, y)
   factors_cancel(a.per(x), x, y, one())
 }
 

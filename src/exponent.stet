@@ -33,11 +33,7 @@ internal spec fn Exponent.exact(self) -> Fraction {
   }
 }
 
-internal proof fn Exponent.is_reduced(self) {
-  claim @exact().is_reduced()
-
-  fractions.whole_is_reduced(@exact().numerator)
-}
+internal proof fn Exponent.is_reduced(self) { claim @exact().is_reduced() }
 
 internal proof fn Exponent.equals_by_value(self, other: Exponent) {
   claim (self == other) == (@exact() == other.exact())
@@ -58,7 +54,6 @@ pub fn Exponent.fraction(numerator: Int, denominator: Int) -> Exponent {
   require denominator > 0
   claim result.exact() == fractions.reduced(numerator, denominator)
 
-  proof fractions.whole_is_reduced(numerator)
   if denominator == 1 { return Exponent.whole(numerator) }
   in_lowest_terms(Integer.from_int(numerator), Integer.from_int(denominator))
 }
@@ -88,7 +83,6 @@ pub fn Exponent.plus(self, other: Exponent) -> Exponent {
   claim result.exact() == @exact().plus(other.exact())
 
   if @form is :whole(a) and other.form is :whole(b) and a.checked_add(b) is some(sum) {
-    proof fractions.whole_is_reduced(sum)
     return Exponent.whole(sum)
   }
 
@@ -102,7 +96,6 @@ pub fn Exponent.times(self, other: Exponent) -> Exponent {
   claim result.exact() == @exact().times(other.exact())
 
   if @form is :whole(a) and other.form is :whole(b) and a.checked_mul(b) is some(product) {
-    proof fractions.whole_is_reduced(product)
     return Exponent.whole(product)
   }
 
@@ -130,10 +123,7 @@ fn in_lowest_terms(n: Integer, d: Integer) -> Exponent {
   reduced_size = divide(size, common).quotient
   numerator = if n.negative { reduced_size.neg() } else { reduced_size }
   denominator = divide(d, common).quotient
-  proof {
-    unfold fractions.reduced(n.value(), d.value())
-    fractions.reduced_is_reduced(n.value(), d.value())
-  }
+  proof { fractions.reduced_is_reduced(n.value(), d.value()) }
 
   if denominator.to_int() == 1 and numerator.to_int() is some(small) {
     return Exponent.whole(small)
@@ -149,7 +139,6 @@ fn gcd(first: Integer, second: Integer) -> Integer {
 
   var a = copy first, b = copy second
   while not b.is_zero() {
-    invariant a.value() >= 0, b.value() >= 0
     invariant fractions.gcd(a.value(), b.value()) == fractions.gcd(first.value(), second.value())
     decreases b.value()
 
@@ -167,11 +156,5 @@ fn divide(n: Integer, divisor: Integer) -> big.Division {
   claim result.remainder.value() == n.value() % divisor.value()
 
   division = n.div_rem_floor(divisor) else panic("the divisor is positive")
-  proof division_is_unique(
-    n.value(),
-    divisor.value(),
-    division.quotient.value(),
-    division.remainder.value(),
-  )
   division
 }

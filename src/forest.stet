@@ -45,7 +45,6 @@ internal fn span(table: [List<Entry>], width: Size) -> List<Node> {
 
   var is_reached = List.filled(nodes.size, false), queue = Deque<Size>()
   for root in 0..nodes.size {
-    invariant is_forest(nodes, table, width), is_reached.size == nodes.size
     invariant every n, node in nodes {
       node.root == n or (is_reached[n] and is_reached[node.parent])
     }
@@ -67,11 +66,7 @@ internal fn span(table: [List<Entry>], width: Size) -> List<Node> {
       (first, end) = if parent < height { (height, nodes.size) } else { (0, height) }
       for child in first..end {
         invariant is_forest(nodes, table, width), is_reached.size == nodes.size
-        invariant every n, node in nodes {
-          node.root == n or (is_reached[n] and is_reached[node.parent])
-        }
 
-        invariant every n in queue { n < nodes.size and is_reached[n] and nodes[n].root == root }
         invariant is_reached[parent], nodes[parent].root == root
 
         if is_reached[child] { continue }
@@ -117,8 +112,6 @@ internal proof fn tree_decides_entry(
   require 0 <= i < table.size, 0 <= j < a.columns.size, nodes[i].root == nodes[table.size + j].root
   claim b.columns.size == a.columns.size and a.entry(i, j) == b.entry(i, j)
 
-  prove table[0].size == a.columns.size
-
   offset_is_roots(nodes, table, a, b, i)
   offset_is_roots(nodes, table, a, b, table.size + j)
   powers.equal_ratios_cross(
@@ -146,7 +139,6 @@ proof fn offset_is_roots(nodes: [Node], table: [List<Entry>], a: Pattern, b: Pat
   if nodes[n].root != n {
     i = min(n, nodes[n].parent)
     j = max(n, nodes[n].parent) - table.size
-    prove a.entry(i, j) == b.entry(i, j)
     powers.equal_ratios_cross(
       a.rows[i].exact(),
       a.columns[j].exact(),

@@ -59,13 +59,8 @@ fn first_misfit(pattern: Pattern, table: [List<Entry>]) -> Position? {
     }
 
     for column in 0..pattern.columns.size {
-      invariant every j in 0..column {
-        if table[row][j] is :given(_, given) { pattern.entry(row, j) == given.exact() }
-      }
-
       :given(_, dimension) = table[row][column] else continue
       expected = pattern.at(row, column)
-      proof expected.equals_by_value(dimension)
       if dimension != expected { return Position { row, column } }
     }
   }

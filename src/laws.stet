@@ -161,7 +161,6 @@ internal proof fn next_power_is_a_product(base: Pattern, power: Pattern, next: P
   } by {
     prove term(base, base, i, k, j) == term(base, base, i, 0, j)
     powers.factor_moves_out(base.rows[i].exact(), corner, base.columns[j].exact())
-    prove base.entry(i, k).times(base.entry(k, j)) == base.entry(i, j).times(corner)
     powers.factors_swap(base.entry(i, k), factor, base.entry(k, j))
     powers.factors_swap(base.entry(i, j), corner, factor)
     powers.associates(base.entry(i, j), factor, corner)

@@ -66,7 +66,6 @@ internal fn discrepancy(table: [List<Entry>], entries: [LoopEntry]) -> Dimension
 
   if entries[entries.size - 1].position.row != entries[0].position.row { return none }
   one = Dimension.one()
-  proof left.equals_by_value(one)
   if left == one { none } else { left }
 }
 
@@ -75,7 +74,6 @@ fn table_has(table: [List<Entry>], entry: LoopEntry) -> Bool {
 
   row = table.get(entry.position.row) else return false
   some(:given(_, dimension)) = row.get(entry.position.column) else return false
-  proof dimension.equals_by_value(entry.dimension)
   dimension == entry.dimension
 }
 
@@ -107,10 +105,7 @@ proof fn only_the_ends_are_left(
   start = pattern.rows[entries[0].position.row].exact()
   from = entries[2 * pairs - 2].position
   to = entries[2 * pairs - 1].position
-  prove from.column == to.column by {
-    k = pairs - 1
-    prove entries[2 * k].position.column == entries[2 * k + 1].position.column
-  }
+  prove from.column == to.column
 
   powers.common_divisor_cancels(
     pattern.rows[from.row].exact(),

@@ -90,7 +90,6 @@ internal fn Pattern.check_like(self, other: Pattern) fails MatrixError {
     proof {
       powers.dividing_by_one(@rows[row].exact())
       powers.dividing_by_one(other.rows[row].exact())
-      prove @entry(row, 0) != other.entry(row, 0)
     }
 
     fail :unlike_entries(Position { row, column: 0 }, @at(row, 0), other.at(row, 0))
@@ -248,11 +247,7 @@ internal fn Pattern.determinant(self) -> Dimension fails MatrixError {
 
   @check_square()
   var product = Dimension.one()
-  for k in 0..@rows.size {
-    invariant product.exact() == @diagonal_product(k)
-
-    product = product.times(@at(k, k))
-  }
+  for k in 0..@rows.size { product = product.times(@at(k, k)) }
 
   product
 }
@@ -265,8 +260,6 @@ fn Pattern.check_squarable(self) fails MatrixError {
   @check_square()
   first = @at(0, 0)
   for k in 1..@rows.size {
-    invariant every n in 0..k { @entry(n, n) == first.exact() }
-
     other = @at(k, k)
     proof other.equals_by_value(first)
     if other != first {
@@ -296,6 +289,5 @@ internal fn Pattern.power(self, n: Int) -> Pattern fails MatrixError {
 
   @check_squarable()
   corner = @at(0, 0)
-  proof fractions.whole_is_reduced(n)
   @scaled(corner.power(n).per(corner))
 }
