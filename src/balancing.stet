@@ -16,6 +16,10 @@ internal data Balance {
   standings: List<Standing>,
 }
 
+internal fn Balance.entry(self, grid: Grid, row: Size, column: Size) -> F64 {
+  grid.at(row, column).ldexp(@row_shifts[row] + @column_shifts[column])
+}
+
 // Logarithms are kept as whole numbers of steps, so that the search's sums are exact. The steps
 // have to be fine, since their errors add up along a chain.
 const steps_per_doubling = 65_536

@@ -5,12 +5,14 @@ import ./centering { Standing }
 import ./errors { MatrixError }
 import ./grid { Grid, add_multiple }
 
-// A balanced grid with its rows reordered, as the product of a lower and an upper triangle.
+// A balanced grid with its rows and columns reordered, as the product of a lower and an upper
+// triangle.
 type Factors {
   // The upper triangle U is on and above the diagonal. L is below it, and its own diagonal is ones.
   rows: List<List<F64>>,
-  // Where each of those rows was in the grid.
-  order: List<Size>,
+  // Where each of those rows and columns was in the grid.
+  row_order: List<Size>,
+  column_order: List<Size>,
   balance: Balance,
 }
 
@@ -18,19 +20,17 @@ type Factors {
 fn factor(grid: Grid) -> Factors? {
   balance = try balancing.balance(grid)
   size = grid.width
-  var order = copy balance.matched_rows
-  var rows = order.map(
-    i => List.filled_by(
-      size,
-      j => grid.at(i, j).ldexp(balance.row_shifts[i] + balance.column_shifts[j]),
-    )
-  )
+  var factors = Factors {
+    rows: balance.matched_rows.map(i => List.filled_by(size, j => balance.entry(grid, i, j))),
+    row_order: balance.matched_rows,
+    column_order: List.filled_by(size, j => j),
+    balance,
+  }
+
   for k in 0..size {
-    best = try pivot_row(rows, order, balance.standings, k)
-    rows.swap(k, best)
-    order.swap(k, best)
+    if not factors.place_pivot(k) { return none }
     for i in k + 1..size {
-      rows.edit_two(i, k, (row, pivot) => {
+      factors.rows.edit_two(i, k, (row, pivot) => {
         row[k] /= pivot[k]
         multiple = -row[k]
         add_multiple(edit row[k + 1..], multiple, pivot[k + 1..])
@@ -38,32 +38,71 @@ fn factor(grid: Grid) -> Factors? {
     }
   }
 
-  Factors { rows, order, balance }
+  factors
+}
+
+// Moves an entry to (k, k) that's large for both its column and its row, which is known as rook
+// pivoting. If only rows were swapped, a column could double at every step, until rounding was all
+// that was left of it. Returns false if column k has only zeros to choose from.
+fn Factors.place_pivot(edit self, k: Size) -> Bool {
+  // Each swap of columns makes the pivot larger, so this ends.
+  loop {
+    row = @pivot_row(k) else return false
+    @rows.swap(k, row)
+    @row_order.swap(k, row)
+
+    column = @pivot_column(k)
+    if column == k { return true }
+    for edit values in @rows { values.swap(k, column) }
+    @column_order.swap(k, column)
+  }
 }
 
 // Picks the row of row k's block with the largest weighted entry in column k, or none if they're
 // all zero. Weights are only good to a factor of 2, so a row has to win by that much to displace
 // row k.
-fn pivot_row(rows: [List<F64>], order: [Size], standings: [Standing], k: Size) -> Size? {
+fn Factors.pivot_row(self, k: Size) -> Size? {
   var best: Size? = none, to_beat = -F64.infinity()
-  for i in k..rows.size {
-    Standing { block, log_weight } = standings[order[i]]
-    if block != standings[order[k]].block { continue }
-    score = rows[i][k].abs().log2() + log_weight + if i == k { 1.0 } else { 0.0 }
+  for i in k..@rows.size {
+    Standing { block, log_weight } = @row_standing(i)
+    if block != @row_standing(k).block { continue }
+    score = @rows[i][k].abs().log2() + log_weight + if i == k { 1.0 } else { 0.0 }
     if score > to_beat { (best, to_beat) = (i, score) }
   }
 
   best
 }
 
+// Picks a column for row k in the same way. It has to win by a factor of 4, since a swap of columns
+// is slow, and is only there to stop entries from growing.
+fn Factors.pivot_column(self, k: Size) -> Size {
+  var best = k, to_beat = -F64.infinity()
+  for j in k..@rows.size {
+    Standing { block, log_weight } = @column_standing(j)
+    if block != @column_standing(k).block { continue }
+    score = @rows[k][j].abs().log2() - log_weight + if j == k { 2.0 } else { 0.0 }
+    if score > to_beat { (best, to_beat) = (j, score) }
+  }
+
+  best
+}
+
+fn Factors.row_standing(self, i: Size) -> Standing { @balance.standings[@row_order[i]] }
+
+// A column is divided by the weight that its matched row is multiplied by.
+fn Factors.column_standing(self, j: Size) -> Standing {
+  @balance.standings[@balance.matched_rows[@column_order[j]]]
+}
+
 internal fn determinant(grid: Grid) -> F64 {
   require grid.height == grid.width
 
   if not grid.is_finite() { return F64.nan() }
-  Factors { rows, order, balance } = factor(grid) else return 0.0
+  Factors { rows, row_order, column_order, balance } = factor(grid) else return 0.0
 
   // The power of two is kept apart, so that only the final answer can overflow or underflow.
-  var fraction = sign_of(order), power = -balance.row_shifts.sum() - balance.column_shifts.sum()
+  var fraction = sign_of(row_order) * sign_of(column_order)
+  var power = -balance.row_shifts.sum() - balance.column_shifts.sum()
   for k, row in rows {
     (next, shift) = (fraction * row[k]).frexp()
     fraction = next
@@ -93,9 +132,9 @@ internal fn inverse(grid: Grid) -> Grid fails MatrixError {
   size = grid.width
   Balance { row_shifts, column_shifts, .. } = factors.balance
   var values = List.filled(size * size, 0.0)
-  for i, row in balanced {
-    for k, j in factors.order {
-      values[i * size + j] = row[k].ldexp(column_shifts[i] + row_shifts[j])
+  for n, i in factors.column_order {
+    for k, j in factors.row_order {
+      values[i * size + j] = balanced[n][k].ldexp(column_shifts[i] + row_shifts[j])
     }
   }
 

@@ -2,11 +2,7 @@
 
 import dimensioned { Matrix, Shape }
 import random
-import dimensioned/units { one }
-
-fn plain(values: [List<F64>]) -> Matrix {
-  Matrix(List.filled(values.size, one), List.filled(values[0].size, one), values)
-}
+import ./numbers { expect_inverts, inverse_at_another_scale, plain, scales, square }
 
 fn determinant(values: [List<F64>]) -> F64 { plain(values).determinant().value }
 
@@ -23,18 +19,6 @@ test "a determinant doesn't overflow on the way to an ordinary answer" {
     [0.0, 0.0, 1e-200, 0.0],
     [0.0, 0.0, 0.0, 3e-200],
   ]).is_near(3.0, 1e-14)
-}
-
-fn square(size: Size, value_at: fn(Size, Size) -> F64) -> Matrix {
-  Matrix.filled_by(List.filled(size, one), List.filled(size, one), value_at)
-}
-
-fn expect_inverts(matrix: Matrix, tolerance: F64) {
-  for i, row in matrix.inverse().times(matrix).values() {
-    for j, value in row {
-      expect value.is_near(if i == j { 1.0 } else { 0.0 }, tolerance)
-    }
-  }
 }
 
 expect plain([[1.0, 2.0]]).inverse() fails :not_square(Shape { rows: 1, columns: 2 })
@@ -67,11 +51,6 @@ fn whole_number(edit rng: random.Rng, zeros_in_three: Int) -> F64 {
   if rng.below(3) < zeros_in_three { 0.0 } else { F64(rng.below(19) - 9) }
 }
 
-// A diagonal of numbers between 1e-60 and 1e60.
-fn scales(edit rng: random.Rng, size: Size) -> Matrix {
-  square(size, (i, j) => if i == j { 10.0.pow(120.0 * rng.float() - 60.0) } else { 0.0 })
-}
-
 test "a change of scale doesn't spoil an inverse" {
   size = each(2, 3, 4, 6, 10, 40)
   var rng = random.new(u64(size))
@@ -84,10 +63,7 @@ test "a change of scale doesn't spoil an inverse" {
       (rng.float() - 0.5) * [0.0, 1e-20, 1.0][rng.below(3)]
     })
 
-    left = scales(edit rng, size)
-    right = scales(edit rng, size)
-    recovered = right.times(left.times(base).times(right).inverse()).times(left)
-    for row in recovered.minus(base.inverse()).values() {
+    for row in inverse_at_another_scale(base, edit rng).minus(base.inverse()).values() {
       expect row.all(error => error.abs() < 1e-13)
     }
   }
@@ -151,10 +127,7 @@ test "a scaled matrix's inverse is the one that the textbook gives for the unsca
     expected = gauss_jordan(base.values())
     if not expected.all(row => row.all(value => value.abs() < 1e4)) { continue }
 
-    left = scales(edit rng, size)
-    right = scales(edit rng, size)
-    recovered = right.times(left.times(base).times(right).inverse()).times(left)
-    for row in recovered.minus(plain(expected)).values() {
+    for row in inverse_at_another_scale(base, edit rng).minus(plain(expected)).values() {
       expect row.all(error => error.abs() < 1e-6)
     }
 

@@ -1,0 +1,37 @@
+// Matrices of pure numbers, for the tests of the floating-point work.
+
+import dimensioned { Matrix }
+import random
+import dimensioned/units { one }
+
+pub fn plain(values: [List<F64>]) -> Matrix {
+  Matrix(List.filled(values.size, one), List.filled(values[0].size, one), values)
+}
+
+pub fn square(size: Size, value_at: fn(Size, Size) -> F64) -> Matrix {
+  Matrix.filled_by(List.filled(size, one), List.filled(size, one), value_at)
+}
+
+// A diagonal of numbers between 1e-60 and 1e60.
+pub fn scales(edit rng: random.Rng, size: Size) -> Matrix {
+  square(size, (i, j) => if i == j { 10.0.pow(120.0 * rng.float() - 60.0) } else { 0.0 })
+}
+
+// Scales the rows and columns at random, inverts that, and undoes the scales.
+pub fn inverse_at_another_scale(matrix: Matrix, edit rng: random.Rng) -> Matrix {
+  left = scales(edit rng, matrix.shape().rows)
+  right = scales(edit rng, matrix.shape().rows)
+  right.times(left.times(matrix).times(right).inverse()).times(left)
+}
+
+pub fn expect_inverts(matrix: Matrix, tolerance: F64) {
+  expect_identity(matrix.inverse().times(matrix), tolerance)
+}
+
+pub fn expect_identity(matrix: Matrix, tolerance: F64) {
+  for i, row in matrix.values() {
+    for j, value in row {
+      expect value.is_near(if i == j { 1.0 } else { 0.0 }, tolerance)
+    }
+  }
+}
