@@ -20,6 +20,15 @@ internal fn Balance.entry(self, grid: Grid, row: Size, column: Size) -> F64 {
   grid.at(row, column).ldexp(@row_shifts[row] + @column_shifts[column])
 }
 
+// Turns the balanced grid's inverse into the grid's own.
+internal fn Balance.undo_in_inverse(self, inverse: Grid) -> Grid {
+  Grid.filled_by(
+    inverse.height,
+    inverse.width,
+    (i, j) => inverse.at(i, j).ldexp(@column_shifts[i] + @row_shifts[j]),
+  )
+}
+
 // Logarithms are kept as whole numbers of steps, so that the search's sums are exact. The steps
 // have to be fine, since their errors add up along a chain.
 const steps_per_doubling = 65_536

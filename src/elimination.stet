@@ -4,6 +4,7 @@ import ./balancing { Balance }
 import ./centering { Standing }
 import ./errors { MatrixError }
 import ./grid { Grid, add_multiple }
+import ./refinement
 
 // A balanced grid with its rows and columns reordered, as the product of a lower and an upper
 // triangle.
@@ -125,22 +126,30 @@ internal fn inverse(grid: Grid) -> Grid fails MatrixError {
 
   if not grid.is_finite() { fail :not_finite }
   factors = factor(grid) else fail :singular
-  balanced = factors.inverse()
-  if not factors.is_clear_of_rounding(balanced) { fail :singular }
+  solved = factors.inverse()
+  if not factors.is_clear_of_rounding(solved) { fail :singular }
 
-  // The grid's rows are the inverse's columns, so their order and scales are undone there.
+  // The grid's rows are the inverse's columns, and vice versa.
   size = grid.width
-  Balance { row_shifts, column_shifts, .. } = factors.balance
   var values = List.filled(size * size, 0.0)
   for n, i in factors.column_order {
-    for k, j in factors.row_order {
-      values[i * size + j] = balanced[n][k].ldexp(column_shifts[i] + row_shifts[j])
-    }
+    for k, j in factors.row_order { values[i * size + j] = solved[n][k] }
   }
 
-  unbalanced = Grid { height: size, width: size, values }
-  if not unbalanced.is_finite() { fail :not_finite }
-  unbalanced
+  guess = Grid { height: size, width: size, values }
+  checked = checked_inverse(grid, factors.balance, guess) else fail :singular
+  if not checked.is_finite() { fail :not_finite }
+  checked
+}
+
+// Turns a guess at the balanced grid's inverse into a checked inverse of the grid.
+fn checked_inverse(grid: Grid, balance: Balance, guess: Grid) -> Grid? {
+  // Balancing can make an entry of the inverse underflow, which only shows in the grid's own scale.
+  if refinement.refine(grid, balance.undo_in_inverse(guess)) is some(checked) { return checked }
+
+  // But in that scale, the check can overflow.
+  balanced = Grid.filled_by(grid.height, grid.width, (i, j) => balance.entry(grid, i, j))
+  balance.undo_in_inverse(try refinement.refine(balanced, guess))
 }
 
 // The rows of the inverse of L U.

@@ -19,6 +19,12 @@ internal fn Grid.row(self, row: Size) -> [F64] { @values[row * @width..(row + 1)
 
 internal fn Grid.is_finite(self) -> Bool { @values.all(value => value.is_finite()) }
 
+internal fn Grid.diagonal_sum(self) -> F64 {
+  var total = 0.0
+  for k in 0..@height { total += @at(k, k) }
+  total
+}
+
 internal fn Grid.transposed(self) -> Grid {
   Grid.filled_by(@width, @height, (row, column) => @at(column, row))
 }

@@ -5,13 +5,19 @@ import dimensioned { Matrix }
 import random
 import ./numbers { expect_identity, inverse_at_another_scale, square }
 
-type Family = wilkinson | foster | wright
+type Family = wilkinson | foster | wright | uneven_wright | shuffled_triangle
 
 fn member_of(family: Family, size: Size) -> Matrix {
   square(size, (i, j) => match family {
     :wilkinson => wilkinson_entry(size, i, j)
     :foster => foster_entry(size, i, j)
     :wright => shooting_entry(size, i, j, 0.95, 0.3)
+    :uneven_wright => if i < size / 2 {
+      shooting_entry(size, i, j, 0.95, 0.3)
+    } else {
+      shooting_entry(size, i, j, 0.55, 0.5)
+    }
+    :shuffled_triangle => [1.0, 2.4, 1.92, 0.512].get(i * 7 % size - j * 7 % size) else 0.0
   })
 }
 
@@ -61,4 +67,13 @@ test "swapping columns keeps a determinant's sign" {
   matrix =
     square(size, (i, j) => if i == j or j == size - 1 { 1.0 } else if i > j { -1.0 } else { 0.0 })
   expect (matrix.determinant().value / 2.0.powi(size - 1)).is_near(1.0, 1e-14)
+}
+
+test "an entry of the inverse isn't lost, though balancing makes it underflow" {
+  // This takes fourth differences, so its inverse takes running totals four times over.
+  size = 560
+  matrix = square(size, (i, j) => [1.0, -4.0, 6.0, -4.0, 1.0].get(i - j) else 0.0)
+  for i, row in matrix.inverse().values() {
+    expect (row[0] / F64((i + 1) * (i + 2) * (i + 3) / 6)).is_near(1.0, 1e-6)
+  }
 }

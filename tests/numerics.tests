@@ -69,6 +69,13 @@ test "a change of scale doesn't spoil an inverse" {
   }
 }
 
+test "rows can differ in scale by more than a float's range" {
+  inverse = plain([[1e200, 1e200], [1e-200, 2e-200]]).inverse().values()
+  for i, row in [[2e-200, -1e200], [-1e-200, 1e200]] {
+    for j, expected in row { expect (inverse[i][j] / expected).is_near(1.0, 1e-14) }
+  }
+}
+
 test "a matrix that's awkward but invertible isn't refused" {
   expect_inverts(plain([[1.0, 1.0], [1.0, 1.0 + 1e-12]]), 1e-3)
   expect_inverts(square(9, (i, j) => 1.0 / F64(i + j + 1)), 1e-4)
