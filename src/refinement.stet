@@ -63,26 +63,36 @@ fn residual_of(matrix: Grid, inverse: Grid) -> Sums {
   var sizes = Grid.filled_by(size, size, (_, _) => F64.smallest_normal())
   for row in 0..size {
     (start, end) = (row * size, (row + 1) * size)
-    for k, factor in matrix.row(row) {
-      if factor == 0.0 { continue }
-      subtract_terms(
-        edit totals.values[start..end],
-        edit sizes.values[start..end],
-        factor,
-        inverse.row(k),
-      )
-    }
+    subtract_product(
+      edit totals.values[start..end],
+      edit sizes.values[start..end],
+      matrix.row(row),
+      inverse,
+    )
   }
 
   Sums { totals, sizes }
 }
 
-simd fn subtract_terms(edit totals: [F64], edit sizes: [F64], factor: F64, source: [F64]) {
-  require totals.size == source.size, sizes.size == source.size
+// Subtracts `factors` times the grid. Taking four rows in a pass saves most of the stores.
+simd fn subtract_product(edit totals: [F64], edit sizes: [F64], factors: [F64], grid: Grid) {
+  require totals.size == grid.width, sizes.size == grid.width
 
-  for i, value in source {
-    term = factor * value
-    totals[i] -= term
-    sizes[i] += term.abs()
+  grouped = factors.size / 4 * 4
+  for k in 0..grouped by 4 {
+    if factors[k..k + 4].all(factor => factor == 0.0) { continue }
+    (a, b, c, d) = (factors[k], factors[k + 1], factors[k + 2], factors[k + 3])
+    (w, x, y, z) = (grid.row(k), grid.row(k + 1), grid.row(k + 2), grid.row(k + 3))
+    for i in 0..totals.size {
+      totals[i] -= (a * w[i] + b * x[i]) + (c * y[i] + d * z[i])
+      sizes[i] += ((a * w[i]).abs() + (b * x[i]).abs()) + ((c * y[i]).abs() + (d * z[i]).abs())
+    }
+  }
+
+  for k in grouped..factors.size {
+    for i, value in grid.row(k) {
+      totals[i] -= factors[k] * value
+      sizes[i] += (factors[k] * value).abs()
+    }
   }
 }
