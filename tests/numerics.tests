@@ -156,3 +156,25 @@ test "any numbers at all give a finite inverse or a refusal" (numbers: [F64; 9])
 
   expect is_finite and inverse.values().all(row => row.all(value => value.is_finite()))
 }
+
+test "a chain of nearly singular blocks is inverted, at any scale" {
+  // These are near the limit, so the estimate of rounding takes over 2, 4 and 8 rounds to clear
+  // them.
+  (size, bits) = each((24, 44), (24, 45), (16, 46))
+  var rng = random.new(each(1..=5))
+
+  // Scales that are powers of two leave the matrix exactly as far from singular as it was.
+  rows = List.filled_by(size, _ => rng.below(200) - 100)
+  columns = List.filled_by(size, _ => rng.below(200) - 100)
+  matrix = square(size, (i, j) => chain_entry(i, j, bits).ldexp(rows[i] + columns[j]))
+
+  // Each block multiplies the inverse's corner by 2^bits.
+  corner = matrix.inverse().values()[0][size - 1].ldexp(columns[0] + rows[size - 1])
+  expect corner.ldexp(-bits * size / 2).is_near(-1.0, 1e-12)
+}
+
+// The blocks are [[1, 1], [1, 1 + 2^-bits]], and a 1 joins each to the next.
+fn chain_entry(i: Size, j: Size, bits: Int) -> F64 {
+  if i == j and i % 2 == 1 { return 1.0 + 1.0.ldexp(-bits) }
+  if i / 2 == j / 2 or j == i + 1 { 1.0 } else { 0.0 }
+}
