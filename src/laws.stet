@@ -47,6 +47,16 @@ pub fn inverse_times(matrix: Matrix, input: Vector) -> Vector fails MatrixError 
   output
 }
 
+pub proof fn like_vectors_read_alike(a: Vector, b: Vector) {
+  claim if a.column.pattern.is_like(b.column.pattern) { a.dimensions() == b.dimensions() }
+
+  if a.column.pattern.is_like(b.column.pattern) {
+    prove every i in 0..a.size() { a.dimensions()[i] == b.dimensions()[i] } by {
+      a.dimensions()[i].equals_by_value(b.dimensions()[i])
+    }
+  }
+}
+
 spec fn is_multiple_of(vector: Pattern, dimensions: [Dimension]) -> Bool {
   vector.has_size(dimensions.size, 1) and every k in 0..dimensions.size {
     vector.rows[k].exact().per(dimensions[k].exact())
