@@ -49,12 +49,20 @@ pub fn Dimension.one() -> Dimension {
 }
 
 pub fn Dimension.of(base: Base) -> Dimension {
+  claim every i in 0..base_count {
+    result.exact().exponents[i] == fractions.whole(if i == Int(base) { 1 } else { 0 })
+  }
+
   var dimension = Dimension.one()
   dimension.exponents[Int(base)] = Exponent.whole(1)
   dimension
 }
 
-pub fn Dimension.exponent(self, base: Base) -> Exponent { @exponents[Int(base)] }
+pub fn Dimension.exponent(self, base: Base) -> Exponent {
+  claim result.exact() == @exact().exponents[Int(base)]
+
+  @exponents[Int(base)]
+}
 
 pub fn Dimension.times(self, other: Dimension) -> Dimension {
   claim result.exact() == @exact().times(other.exact())

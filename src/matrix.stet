@@ -11,7 +11,7 @@ import ./inference
 import ./loops { is_conflict }
 import ./pattern { Pattern, can_multiply }
 import ./quantity { Quantity }
-import ./vector { Vector }
+import ./vector { Vector, is_outer_product }
 
 pub type Matrix { internal readonly pattern: Pattern, grid: Grid }
   where grid.height == pattern.rows.size and grid.width == pattern.columns.size
@@ -47,6 +47,13 @@ pub fn Matrix.from_table(table: [List<Entry>]) -> Matrix fails TableError {
 // `rows[i]` per `columns[j]`. It maps vectors with the dimensions `columns` to ones with `rows`.
 pub fn Matrix.new(rows: [Dimension], columns: [Dimension], values: [List<F64>]) -> Matrix
     fails TableError {
+  claim succeeds
+    == (rows.size > 0
+      and columns.size > 0
+      and values.size == rows.size
+      and every row in values { row.size == columns.size })
+  claim if succeeds { result.pattern.has_ratios(rows, columns) }
+
   if values.size != rows.size {
     fail :wrong_row_count(RowCount { found: values.size, expected: rows.size })
   }
@@ -61,6 +68,9 @@ pub fn Matrix.filled_by(
   columns: [Dimension],
   value_at: fn(Size, Size) -> F64,
 ) -> Matrix fails TableError {
+  claim succeeds == (rows.size > 0 and columns.size > 0)
+  claim if succeeds { result.pattern.has_ratios(rows, columns) }
+
   if rows.is_empty() or columns.is_empty() { fail :empty }
   Matrix {
     pattern: Pattern(rows, columns),
@@ -70,11 +80,16 @@ pub fn Matrix.filled_by(
 
 // The matrix that leaves a vector with these dimensions unchanged.
 pub fn Matrix.identity(dimensions: [Dimension]) -> Matrix fails TableError {
+  claim succeeds == (dimensions.size > 0)
+  claim if succeeds { result.pattern.has_ratios(dimensions, dimensions) }
+
   Matrix.filled_by(dimensions, dimensions, (row, column) => if row == column { 1.0 } else { 0.0 })
 }
 
 // The covariance of independent errors with these standard deviations.
 pub fn Matrix.covariance(deviations: Vector) -> Matrix {
+  claim is_outer_product(result.pattern, deviations, deviations)
+
   products = deviations.outer(deviations)
   size = deviations.size()
   Matrix {
@@ -93,10 +108,18 @@ fn check_row_sizes<T>(table: [List<T>], expected: Size) fails TableError {
   }
 }
 
-pub fn Matrix.shape(self) -> Shape { @pattern.shape() }
+pub fn Matrix.shape(self) -> Shape {
+  claim @pattern.has_size(result.rows, result.columns)
+
+  @pattern.shape()
+}
 
 // These are the dimensions of the entries in the first column.
-pub fn Matrix.row_dimensions(self) -> [Dimension] { @pattern.rows }
+pub fn Matrix.row_dimensions(self) -> [Dimension] {
+  claim @pattern.has_ratios(result, @column_dimensions())
+
+  @pattern.rows
+}
 
 // Only the ratios of rows to columns matter, so they're all scaled to make the first column's 1.
 pub fn Matrix.column_dimensions(self) -> [Dimension] { @pattern.columns }
@@ -143,6 +166,8 @@ pub fn Matrix.minus(self, other: Matrix) -> Matrix fails MatrixError {
 
 // Multiplies every entry by a quantity.
 pub fn Matrix.scaled(self, factor: Quantity) -> Matrix {
+  claim result.pattern.is_scaled(@pattern, factor.dimension)
+
   Matrix {
     pattern: @pattern.scaled(factor.dimension),
     grid: @grid.map(value => value * factor.value),
@@ -189,7 +214,14 @@ pub fn Matrix.power(self, n: Int) -> Matrix fails MatrixError {
     (succeeds or fails :singular or fails :not_finite) == can_multiply(@pattern, @pattern)
   }
 
+  claim if n == 1 { succeeds == @pattern.is_square() }
+  claim if n == -1 {
+    (succeeds or fails :singular or fails :not_finite) == @pattern.is_square()
+  }
+
   claim if n != 1 and n != -1 and succeeds { result.pattern.is_power_of(@pattern, n) }
+  claim if n == 1 and succeeds { identical(result, self) }
+  claim if n == -1 and succeeds { result.pattern.is_inverse_of(@pattern) }
 
   if n == -1 { return @inverse() }
   if n == 1 and @grid.height == @grid.width { return self }

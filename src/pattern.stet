@@ -27,15 +27,24 @@ internal spec fn Pattern.has_size(self, height: Int, width: Int) -> Bool {
   @rows.size == height and @columns.size == width
 }
 
+// Each entry is the ratio of one of these rows to one of these columns.
+internal spec fn Pattern.has_ratios(self, rows: [Dimension], columns: [Dimension]) -> Bool {
+  @has_size(rows.size, columns.size) and every i in 0..rows.size {
+    every j in 0..columns.size { @entry(i, j) == rows[i].exact().per(columns[j].exact()) }
+  }
+}
+
 internal fn Pattern.new(rows: [Dimension], columns: [Dimension]) -> Pattern {
   require rows.size > 0, columns.size > 0
-  claim result.has_size(rows.size, columns.size)
-  claim every i in 0..rows.size {
-    every j in 0..columns.size {
-      result.entry(i, j) == rows[i].exact().per(columns[j].exact())
+  claim result.has_ratios(rows, columns)
+
+  prove every row in rows {
+    every column in columns {
+      row.exact().per(columns[0].exact()).per(column.exact().per(columns[0].exact()))
+        == row.exact().per(column.exact())
     }
   } by {
-    powers.common_divisor_cancels(rows[i].exact(), columns[j].exact(), columns[0].exact())
+    powers.common_divisor_cancels(row.exact(), column.exact(), columns[0].exact())
   }
 
   shift = columns[0].inverse()
@@ -124,10 +133,20 @@ fn first_difference(left: [Dimension], right: [Dimension]) -> Size? {
   none
 }
 
+internal spec fn Pattern.is_scaled(self, other: Pattern, factor: Dimension) -> Bool {
+  @has_size(other.rows.size, other.columns.size) and every i in 0..@rows.size {
+    every j in 0..@columns.size { @entry(i, j) == other.entry(i, j).times(factor.exact()) }
+  }
+}
+
 internal fn Pattern.scaled(self, factor: Dimension) -> Pattern {
-  claim result.has_size(@rows.size, @columns.size)
-  claim every i in 0..@rows.size {
-    every j in 0..@columns.size { result.entry(i, j) == @entry(i, j).times(factor.exact()) }
+  claim result.is_scaled(self, factor)
+
+  prove every i in 0..@rows.size {
+    every j in 0..@columns.size {
+      @rows[i].exact().times(factor.exact()).per(@columns[j].exact())
+        == @entry(i, j).times(factor.exact())
+    }
   } by {
     powers.factor_moves_out(@rows[i].exact(), factor.exact(), @columns[j].exact())
   }

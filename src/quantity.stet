@@ -1,5 +1,6 @@
 // A number with a dimension.
 
+import ../model/fractions
 import ./dimension { Dimension }
 
 pub data Quantity { value: F64, dimension: Dimension }
@@ -36,14 +37,22 @@ pub fn Quantity.minus(self, other: Quantity) -> Quantity fails Unlike {
 }
 
 pub fn Quantity.times(self, other: Quantity) -> Quantity {
+  claim result.dimension.exact() == @dimension.exact().times(other.dimension.exact())
+
   Quantity(@value * other.value, @dimension.times(other.dimension))
 }
 
 pub fn Quantity.per(self, other: Quantity) -> Quantity {
+  claim result.dimension.exact() == @dimension.exact().per(other.dimension.exact())
+
   Quantity(@value / other.value, @dimension.per(other.dimension))
 }
 
-pub fn Quantity.sqrt(self) -> Quantity { Quantity(@value.sqrt(), @dimension.power(1, 2)) }
+pub fn Quantity.sqrt(self) -> Quantity {
+  claim result.dimension.exact() == @dimension.exact().power(fractions.reduced(1, 2))
+
+  Quantity(@value.sqrt(), @dimension.power(1, 2))
+}
 
 // Writes a quantity as in "9.8 m/s^2", or just the number if it has no dimension.
 pub Quantity is Shown {
