@@ -101,3 +101,25 @@ test "powers agree with products done by hand" {
     }
   }
 }
+
+test "the powers 1, 0 and below agree with the matrix, its inverse and their products" {
+  size = each(1..=3)
+  for Sample { matrix, table } in all_samples(size, size) {
+    expect matrix.power(1) == matrix
+    if by_hand.product(table, table) is not none {
+      expect matrix.power(0) == Matrix.identity(matrix.row_dimensions())
+    }
+
+    inverse = matrix.inverse() catch :singular {
+      expect matrix.power(-1) fails :singular
+      continue
+    }
+
+    expect matrix.power(-1) == inverse
+    if by_hand.product(table, table) is none {
+      expect matrix.power(-3) fails :unlike_diagonal(_, _, _)
+    } else {
+      expect matrix.power(-3) == inverse.times(inverse).times(inverse)
+    }
+  }
+}
