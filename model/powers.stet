@@ -101,11 +101,30 @@ pub proof fn ratios_chain(a: Powers, b: Powers, c: Powers) {
   division_undoes(a, b)
 }
 
+// A row's dimension can be worked out from its column's and an entry's, or a column's from its
+// row's.
+pub proof fn ratio_is_kept(known: Powers, ratio: Powers) {
+  claim known.times(ratio).per(known) == ratio, known.per(known.per(ratio)) == ratio
+
+  commutes(known, ratio)
+  division_undoes(ratio, known)
+  division_undoes(known, ratio)
+  commutes(known.per(ratio), ratio)
+  division_undoes(ratio, known.per(ratio))
+}
+
 pub proof fn common_divisor_cancels(a: Powers, b: Powers, divisor: Powers) {
   claim a.per(divisor).per(b.per(divisor)) == a.per(b)
 
   ratios_chain(a, b, divisor)
   division_undoes(a.per(b), b.per(divisor))
+}
+
+pub proof fn dividing_by_ratio(a: Powers, b: Powers, c: Powers) {
+  claim a.per(b.per(c)) == a.times(c).per(b)
+
+  division_undoes(a, c)
+  common_divisor_cancels(a.times(c), b, c)
 }
 
 pub proof fn ratio_of_inverses(a: Powers, b: Powers) {

@@ -16,24 +16,60 @@ internal spec fn is_forest(nodes: [Node], table: [List<Entry>], width: Int) -> B
   has_size(table, table.size, width)
     and nodes.size == table.size + width
     and every n, node in nodes {
-      node.root == n
-        or (node.parent < nodes.size
-          and is_edge(table, n, node.parent)
+      (node.root == n and node.depth == 0)
+        or (node.root != n
+          and node.parent < nodes.size
+          and is_link(nodes, table, n, node.parent)
           and nodes[node.parent].root == node.root
           and nodes[node.parent].depth < node.depth)
     }
 }
 
-spec fn is_edge(table: [List<Entry>], a: Int, b: Int) -> Bool {
+internal spec fn is_edge(table: [List<Entry>], a: Int, b: Int) -> Bool {
   row = min(a, b)
   column = max(a, b) - table.size
   0 <= row < table.size and 0 <= column < table[row].size and table[row][column] is :given(_, _)
 }
 
+// An entry joins the two nodes, and has the ratio of their dimensions.
+internal spec fn is_link(nodes: [Node], table: [List<Entry>], a: Int, b: Int) -> Bool {
+  row = min(a, b)
+  column = max(a, b)
+  column < nodes.size
+    and is_edge(table, a, b)
+    and table[row][column - table.size] is :given(_, dimension)
+    and dimension.exact() == nodes[row].dimension.exact().per(nodes[column].dimension.exact())
+}
+
+// No entry joins two trees.
+internal spec fn is_spanning(nodes: [Node], table: [List<Entry>]) -> Bool {
+  every a in 0..nodes.size {
+    every b in 0..nodes.size {
+      if is_edge(table, a, b) { nodes[a].root == nodes[b].root }
+    }
+  }
+}
+
+// The search has followed every entry from the nodes that are done.
+spec fn has_followed(
+  nodes: [Node],
+  table: [List<Entry>],
+  is_reached: [Bool],
+  is_done: [Bool],
+) -> Bool {
+  is_reached.size == nodes.size and is_done.size == nodes.size and every a in 0..nodes.size {
+    if is_done[a] {
+      is_reached[a] and every b in 0..nodes.size {
+        if is_edge(table, a, b) { is_reached[b] and nodes[a].root == nodes[b].root }
+      }
+    }
+  }
+}
+
 // The search is breadth first, which keeps the loops that are reported short.
 internal fn span(table: [List<Entry>], width: Size) -> List<Node> {
   proved require has_size(table, table.size, width)
-  claim is_forest(result, table, width)
+  claim is_forest(result, table, width), is_spanning(result, table)
 
   height = table.size
   var nodes = List.filled_by(height + width, n => Node {
@@ -44,7 +80,11 @@ internal fn span(table: [List<Entry>], width: Size) -> List<Node> {
   })
 
   var is_reached = List.filled(nodes.size, false), queue = Deque<Size>()
+  spec var is_done = range_list(0, nodes.size).map(_ => false)
   for root in 0..nodes.size {
+    invariant is_forest(nodes, table, width), has_followed(nodes, table, is_reached, is_done)
+    invariant every n in 0..nodes.size { is_done[n] == is_reached[n] }
+    invariant every n in 0..root { is_reached[n] }
     invariant every n, node in nodes {
       node.root == n or (is_reached[n] and is_reached[node.parent])
     }
@@ -61,6 +101,12 @@ internal fn span(table: [List<Entry>], width: Size) -> List<Node> {
       }
 
       invariant every n in queue { n < nodes.size and is_reached[n] and nodes[n].root == root }
+      invariant has_followed(nodes, table, is_reached, is_done)
+      invariant every n in 0..nodes.size {
+        if is_reached[n] and not is_done[n] { queue.items().has(n) }
+      }
+
+      invariant every n in 0..=root { is_reached[n] }
       decreases queue.size + is_reached.count(reached => not reached)
 
       (first, end) = if parent < height { (height, nodes.size) } else { (0, height) }
@@ -68,25 +114,68 @@ internal fn span(table: [List<Entry>], width: Size) -> List<Node> {
         invariant is_forest(nodes, table, width), is_reached.size == nodes.size
 
         invariant is_reached[parent], nodes[parent].root == root
+        invariant every n, node in nodes {
+          node.root == n or (is_reached[n] and is_reached[node.parent])
+        }
+
+        invariant every n in queue { n < nodes.size and is_reached[n] and nodes[n].root == root }
+        invariant has_followed(nodes, table, is_reached, is_done)
+        invariant every n in 0..nodes.size {
+          if is_reached[n] and not is_done[n] and n != parent { queue.items().has(n) }
+        }
+
+        invariant every n in 0..=root { is_reached[n] }
+        invariant every n in first..child {
+          if is_edge(table, parent, n) { is_reached[n] and nodes[n].root == root }
+        }
 
         if is_reached[child] { continue }
         :given(_, ratio) = table[min(parent, child)][max(parent, child) - height] else continue
         Node { dimension: known, depth, .. } = nodes[parent]
         dimension = if parent < height { known.per(ratio) } else { known.times(ratio) }
+        proof powers.ratio_is_kept(known.exact(), ratio.exact())
         nodes[child] = Node { dimension, parent, root, depth: depth + 1 }
         is_reached[child] = true
         queue.push_back(child)
       }
+
+      spec is_done = is_done.with_item_at(parent, true)
     }
   }
 
   nodes
 }
 
+// Each node is linked to the next.
+internal spec fn is_walk(nodes: [Node], table: [List<Entry>], walk: [Size]) -> Bool {
+  every k in 1..walk.size { is_link(nodes, table, walk[k - 1], walk[k]) }
+}
+
+// A walk from a column goes to a row, then to a column, and so on.
+internal proof fn walk_alternates(nodes: [Node], table: [List<Entry>], walk: [Size], k: Int) {
+  require is_walk(nodes, table, walk), 0 <= k < walk.size, walk[0] >= table.size
+  decreases k
+  claim (walk[k] < table.size) == (k % 2 == 1)
+
+  if k > 0 { walk_alternates(nodes, table, walk, k - 1) }
+}
+
 // The nodes on the way from one node to another in the same tree, including both.
-internal fn path(nodes: [Node], from: Size, to: Size) -> List<Size> {
+internal fn path(nodes: [Node], table: [List<Entry>], from: Size, to: Size) -> List<Size> {
+  proved require is_forest(nodes, table, nodes.size - table.size)
+  proved require from < nodes.size, to < nodes.size, nodes[from].root == nodes[to].root
+  claim result.size > 0, result[0] == from, result[result.size - 1] == to
+  claim is_walk(nodes, table, result)
+  claim never panics
+  claim terminates
+
   var up = List<Size>(), down = List<Size>(), near = from, far = to
   while near != far {
+    invariant near < nodes.size, far < nodes.size, nodes[near].root == nodes[far].root
+    invariant (up + [near])[0] == from, is_walk(nodes, table, up + [near])
+    invariant (down + [far])[0] == to, is_walk(nodes, table, down + [far])
+    decreases nodes[near].depth + nodes[far].depth
+
     if nodes[near].depth >= nodes[far].depth {
       up.push(near)
       near = nodes[near].parent

@@ -4,7 +4,7 @@
 
 import ../model/powers { Powers }
 import ./dimension { Dimension }
-import ./entries { Entry, fits }
+import ./entries { Entry, fits, has_size }
 import ./errors { LoopEntry }
 import ./pattern { Pattern }
 
@@ -42,39 +42,24 @@ internal spec fn is_conflict(table: [List<Entry>], entries: [LoopEntry]) -> Bool
   is_loop(table, entries) and leftover(entries, entries.size / 2) != powers.one()
 }
 
-// Returns what's left over around a loop, or none if the entries aren't a loop that conflicts.
-internal fn discrepancy(table: [List<Entry>], entries: [LoopEntry]) -> Dimension? {
-  claim if result is not none { is_conflict(table, entries) }
-
-  if entries.is_empty() or entries.size % 2 != 0 { return none }
-  if not entries.all(entry => table_has(table, entry)) { return none }
-  var left = Dimension.one()
-  for k in 0..entries.size / 2 {
-    invariant left.exact() == leftover(entries, k)
-    invariant every n in 0..k {
-      entries[2 * n].position.column == entries[2 * n + 1].position.column
-    }
-
-    invariant every n in 1..k {
-      entries[2 * n - 1].position.row == entries[2 * n].position.row
-    }
-
-    if entries[2 * k].position.column != entries[2 * k + 1].position.column { return none }
-    if k > 0 and entries[2 * k - 1].position.row != entries[2 * k].position.row { return none }
-    left = left.times(entries[2 * k].dimension.per(entries[2 * k + 1].dimension))
-  }
-
-  if entries[entries.size - 1].position.row != entries[0].position.row { return none }
-  one = Dimension.one()
-  if left == one { none } else { left }
+// What's left over is the factor by which the first entry differs from the implied dimension.
+internal spec fn is_implied(entries: [LoopEntry], implied: Dimension) -> Bool {
+  entries.size > 0
+    and leftover(entries, entries.size / 2) == entries[0].dimension.exact().per(implied.exact())
 }
 
-fn table_has(table: [List<Entry>], entry: LoopEntry) -> Bool {
-  claim if result { is_given(table, entry) }
-
-  row = table.get(entry.position.row) else return false
-  some(:given(_, dimension)) = row.get(entry.position.column) else return false
-  dimension == entry.dimension
+// The pattern has the dimension of every entry but the first.
+internal spec fn fits_the_rest(
+  pattern: Pattern,
+  table: [List<Entry>],
+  entries: [LoopEntry],
+) -> Bool {
+  has_size(table, pattern.rows.size, pattern.columns.size)
+    and is_loop(table, entries)
+    and every k in 1..entries.size {
+      pattern.entry(entries[k].position.row, entries[k].position.column)
+        == entries[k].dimension.exact()
+    }
 }
 
 internal proof fn conflict_fits_no_pattern(
@@ -85,10 +70,31 @@ internal proof fn conflict_fits_no_pattern(
   require is_conflict(table, entries)
   claim not fits(pattern, table)
 
-  if fits(pattern, table) {
-    only_the_ends_are_left(table, entries, pattern, entries.size / 2)
-    powers.inverse_cancels(pattern.rows[entries[0].position.row].exact())
-  }
+  if fits(pattern, table) { first_entry_decides(table, entries, pattern) }
+}
+
+// If a pattern fits the rest of a loop, the loop conflicts exactly when the first entry doesn't
+// fit.
+internal proof fn first_entry_decides(
+  table: [List<Entry>],
+  entries: [LoopEntry],
+  pattern: Pattern,
+) {
+  require fits_the_rest(pattern, table, entries)
+
+  spec given = entries[0].dimension.exact()
+  spec implied = pattern.entry(entries[0].position.row, entries[0].position.column)
+  claim leftover(entries, entries.size / 2) == given.per(implied)
+  claim is_conflict(table, entries) == (given != implied)
+
+  only_the_ends_are_left(table, entries, pattern, entries.size / 2)
+  powers.dividing_by_ratio(
+    given,
+    pattern.rows[entries[0].position.row].exact(),
+    pattern.columns[entries[0].position.column].exact(),
+  )
+  powers.inverse_cancels(given)
+  powers.divisors_cancel(given, given, implied)
 }
 
 proof fn only_the_ends_are_left(
@@ -97,22 +103,34 @@ proof fn only_the_ends_are_left(
   pattern: Pattern,
   pairs: Int,
 ) {
-  require is_loop(table, entries), fits(pattern, table), 1 <= pairs <= entries.size / 2
+  require fits_the_rest(pattern, table, entries), 1 <= pairs <= entries.size / 2
   decreases pairs
-  claim leftover(entries, pairs) == pattern.rows[entries[0].position.row].exact()
-    .per(pattern.rows[entries[2 * pairs - 1].position.row].exact())
 
-  start = pattern.rows[entries[0].position.row].exact()
+  spec start =
+    entries[0].dimension.exact().times(pattern.columns[entries[0].position.column].exact())
+  claim leftover(entries, pairs)
+    == start.per(pattern.rows[entries[2 * pairs - 1].position.row].exact())
+
   from = entries[2 * pairs - 2].position
   to = entries[2 * pairs - 1].position
   prove from.column == to.column
 
-  powers.common_divisor_cancels(
-    pattern.rows[from.row].exact(),
-    pattern.rows[to.row].exact(),
-    pattern.columns[to.column].exact(),
-  )
-  powers.ratios_chain(start, pattern.rows[from.row].exact(), pattern.rows[to.row].exact())
-  powers.inverse_cancels(start)
-  if pairs > 1 { only_the_ends_are_left(table, entries, pattern, pairs - 1) }
+  if pairs == 1 {
+    step = entries[0].dimension.exact().per(entries[1].dimension.exact())
+    powers.commutes(powers.one(), step)
+    powers.one_changes_nothing(step)
+    powers.dividing_by_ratio(
+      entries[0].dimension.exact(),
+      pattern.rows[to.row].exact(),
+      pattern.columns[to.column].exact(),
+    )
+  } else {
+    only_the_ends_are_left(table, entries, pattern, pairs - 1)
+    powers.common_divisor_cancels(
+      pattern.rows[from.row].exact(),
+      pattern.rows[to.row].exact(),
+      pattern.columns[to.column].exact(),
+    )
+    powers.ratios_chain(start, pattern.rows[from.row].exact(), pattern.rows[to.row].exact())
+  }
 }

@@ -8,7 +8,7 @@ import ./entries { Entry, fits }
 import ./errors { MatrixError, RowCount, RowSize, Shape, TableError }
 import ./grid { Grid }
 import ./inference
-import ./loops { is_conflict }
+import ./loops { is_conflict, is_implied }
 import ./pattern { Pattern, can_multiply }
 import ./quantity { Quantity }
 import ./vector { Vector, is_outer_product }
@@ -28,7 +28,10 @@ pub fn Matrix.from_table(table: [List<Entry>]) -> Matrix fails TableError {
     }
   }
 
-  claim if fails :conflict(conflict) { is_conflict(table, conflict.entries) }
+  claim if fails :conflict(conflict) {
+    is_conflict(table, conflict.entries) and is_implied(conflict.entries, conflict.implied)
+  }
+
   claim if fails :conflict(_) {
     every other: Pattern { not fits(other, table) }
   }
