@@ -120,6 +120,14 @@ pub proof fn common_divisor_cancels(a: Powers, b: Powers, divisor: Powers) {
   division_undoes(a.per(b), b.per(divisor))
 }
 
+pub proof fn common_factor_cancels(a: Powers, b: Powers, factor: Powers) {
+  claim a.times(factor).per(b.times(factor)) == a.per(b)
+
+  common_divisor_cancels(a.times(factor), b.times(factor), factor)
+  division_undoes(a, factor)
+  division_undoes(b, factor)
+}
+
 pub proof fn dividing_by_ratio(a: Powers, b: Powers, c: Powers) {
   claim a.per(b.per(c)) == a.times(c).per(b)
 

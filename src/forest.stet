@@ -90,6 +90,7 @@ internal fn span(table: [List<Entry>], width: Size) -> List<Node> {
     }
 
     invariant queue.size == 0
+    invariant every node in nodes { node.depth <= is_reached.count(reached => reached) }
 
     if is_reached[root] { continue }
     is_reached[root] = true
@@ -107,10 +108,14 @@ internal fn span(table: [List<Entry>], width: Size) -> List<Node> {
       }
 
       invariant every n in 0..=root { is_reached[n] }
+      invariant every node in nodes { node.depth <= is_reached.count(reached => reached) }
       decreases queue.size + is_reached.count(reached => not reached)
 
       (first, end) = if parent < height { (height, nodes.size) } else { (0, height) }
+      spec waiting = queue.size + is_reached.count(reached => not reached)
       for child in first..end {
+        invariant queue.size + is_reached.count(reached => not reached) == waiting
+        invariant every node in nodes { node.depth <= is_reached.count(reached => reached) }
         invariant is_forest(nodes, table, width), is_reached.size == nodes.size
 
         invariant is_reached[parent], nodes[parent].root == root

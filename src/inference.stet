@@ -1,6 +1,7 @@
 // Finds the pattern of a table, or the reason that it has none.
 
-import ./entries { Entry, fits, has_size }
+import ../model/powers { Powers }
+import ./entries { Entry, Sides, allows, fits, has_size, is_undetermined }
 import ./errors { Conflict, LoopEntry, Position, TableError }
 import ./forest { Node, is_edge, is_forest, is_spanning }
 import ./loops { is_conflict, is_implied }
@@ -24,7 +25,14 @@ internal fn find_pattern(table: [List<Entry>], width: Size) -> Pattern fails Tab
     every other: Pattern { not fits(other, table) }
   }
 
+  claim if fails :undetermined(at) { is_undetermined(table, at) }
+  claim if fails :undetermined(_) {
+    any other: Pattern { fits(other, table) }
+  }
+
   claim succeeds or fails :conflict(_) or fails :undetermined(_)
+  claim never panics except ["deep recursion"]
+  claim terminates
 
   nodes = forest.span(table, width)
   dimensions = nodes.map(node => node.dimension)
@@ -35,7 +43,16 @@ internal fn find_pattern(table: [List<Entry>], width: Size) -> Pattern fails Tab
     fail :conflict(conflict_at(misfit, table, nodes, pattern))
   }
 
-  if first_undetermined(nodes, table.size) is some(blank) { fail :undetermined(blank) }
+  if first_undetermined(nodes, table.size) is some(blank) {
+    prove is_undetermined(table, blank) by {
+      prove every dimension: Powers { allows(table, blank, dimension) } by {
+        separate_trees_allow_anything(table, nodes, pattern, blank, dimension)
+      }
+    }
+
+    fail :undetermined(blank)
+  }
+
   prove every other: Pattern {
     if fits(other, table) { pattern.is_like(other) }
   } by {
@@ -83,6 +100,12 @@ fn first_misfit(pattern: Pattern, table: [List<Entry>]) -> Position? {
 // An entry's dimension is decided only if a chain of given entries joins its row to its column.
 fn first_undetermined(nodes: [Node], height: Size) -> Position? {
   require height <= nodes.size
+  claim if result is some(at) {
+    at.row < height
+      and height + at.column < nodes.size
+      and nodes[at.row].root != nodes[height + at.column].root
+  }
+
   claim if result is none {
     every i in 0..height {
       every n in height..nodes.size { nodes[i].root == nodes[n].root }
@@ -96,6 +119,57 @@ fn first_undetermined(nodes: [Node], height: Size) -> Position? {
   }
 
   none
+}
+
+// Multiplying all of one tree's rows and columns by a factor changes none of the given entries. But
+// it does change an entry whose column is in another tree.
+proof fn separate_trees_allow_anything(
+  table: [List<Entry>],
+  nodes: [Node],
+  pattern: Pattern,
+  at: Position,
+  wanted: Powers,
+) {
+  require is_pattern_of(pattern, nodes, table), fits(pattern, table)
+  require at.row < table.size, at.column < pattern.columns.size
+  require nodes[at.row].root != nodes[table.size + at.column].root
+  claim allows(table, at, wanted)
+
+  tree = nodes[at.row].root
+  factor = wanted.per(pattern.entry(at.row, at.column))
+  sides = Sides {
+    rows: range_list(0, table.size).map(i => if nodes[i].root == tree {
+      pattern.rows[i].exact().times(factor)
+    } else {
+      pattern.rows[i].exact()
+    }),
+    columns: range_list(0, pattern.columns.size).map(j => if nodes[table.size + j].root == tree {
+      pattern.columns[j].exact().times(factor)
+    } else {
+      pattern.columns[j].exact()
+    }),
+  }
+
+  prove every i in 0..table.size {
+    every j in 0..pattern.columns.size {
+      if is_edge(table, i, table.size + j) {
+        sides.rows[i].per(sides.columns[j]) == pattern.entry(i, j)
+      }
+    }
+  } by {
+    powers.common_factor_cancels(pattern.rows[i].exact(), pattern.columns[j].exact(), factor)
+  }
+
+  prove sides.fit(table)
+  prove sides.rows[at.row].per(sides.columns[at.column]) == wanted by {
+    powers.factor_moves_out(
+      pattern.rows[at.row].exact(),
+      factor,
+      pattern.columns[at.column].exact(),
+    )
+    powers.commutes(pattern.entry(at.row, at.column), factor)
+    powers.division_undoes(wanted, pattern.entry(at.row, at.column))
+  }
 }
 
 // The pattern's rows and columns have their nodes' ratios.

@@ -4,7 +4,7 @@
 import unicode
 import ./dimension { Dimension }
 import ./elimination
-import ./entries { Entry, fits }
+import ./entries { Entry, fits, is_rectangle, is_undetermined }
 import ./errors { MatrixError, RowCount, RowSize, Shape, TableError }
 import ./grid { Grid }
 import ./inference
@@ -35,6 +35,17 @@ pub fn Matrix.from_table(table: [List<Entry>]) -> Matrix fails TableError {
   claim if fails :conflict(_) {
     every other: Pattern { not fits(other, table) }
   }
+
+  claim if fails :undetermined(at) { is_undetermined(table, at) }
+  claim if fails :undetermined(_) {
+    any other: Pattern { fits(other, table) }
+  }
+
+  claim (succeeds or fails :conflict(_) or fails :undetermined(_)) == is_rectangle(table)
+
+  // Only a table too large for any memory could overflow the grid's size.
+  claim never panics except [Grid.filled_by, "deep recursion"]
+  claim terminates
 
   first_row = table.first() else fail :empty
   width = first_row.size
