@@ -114,3 +114,10 @@ test "a covariance has an inverse, but no square" {
 
 expect sensor().power(each(-2..=2)) fails :not_square(Shape { rows: 3, columns: 2 })
 expect Matrix([one], [one], [[0.0]]).power(-2) fails :singular
+
+expect "{MatrixError.not_square(Shape { rows: 2, columns: 3 })}" == "a 2x3 matrix isn't square"
+expect "{MatrixError.singular}" == "the matrix is singular, or too nearly so to invert"
+expect "{MatrixError.not_finite}" == "the matrix or its inverse has an entry that isn't finite"
+
+expect "{TableError.wrong_row_count(RowCount { found: 1, expected: 2 })}"
+  == "the table has 1 row, and should have 2"
