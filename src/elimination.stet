@@ -129,17 +129,22 @@ internal fn inverse(grid: Grid) -> Grid fails MatrixError {
   solved = factors.inverse()
   if not factors.is_clear_of_rounding(solved) { fail :singular }
 
-  // The grid's rows are the inverse's columns, and vice versa.
-  size = grid.width
-  var values = List.filled(size * size, 0.0)
-  for n, i in factors.column_order {
-    for k, j in factors.row_order { values[i * size + j] = solved[n][k] }
-  }
-
-  guess = Grid { height: size, width: size, values }
-  checked = checked_inverse(grid, factors.balance, guess) else fail :singular
+  checked =
+    checked_inverse(grid, factors.balance, factors.in_grid_order(solved)) else fail :singular
   if not checked.is_finite() { fail :not_finite }
   checked
+}
+
+// Undoes the swaps in the inverse of L U. The grid's rows are the inverse's columns, and vice
+// versa.
+fn Factors.in_grid_order(self, inverse: [List<F64>]) -> Grid {
+  size = @rows.size
+  var values = List.filled(size * size, 0.0)
+  for n, i in @column_order {
+    for k, j in @row_order { values[i * size + j] = inverse[n][k] }
+  }
+
+  Grid { height: size, width: size, values }
 }
 
 // Turns a guess at the balanced grid's inverse into a checked inverse of the grid.

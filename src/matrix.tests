@@ -121,3 +121,23 @@ expect "{MatrixError.not_finite}" == "the matrix or its inverse has an entry tha
 
 expect "{TableError.wrong_row_count(RowCount { found: 1, expected: 2 })}"
   == "the table has 1 row, and should have 2"
+
+test "a refusal points at the place that's wrong, however late that is" {
+  at = each(1..4)
+  ones = List.filled(4, one)
+  odd = List.filled_by(4, k => if k == at { second } else { one })
+  plain = Matrix.identity(ones)
+  odd_row = Matrix.filled_by(odd, ones, (_, _) => 1.0)
+  expect plain.plus(odd_row) fails MatrixError.unlike_entries(
+    Position { row: at, column: 0 },
+    one,
+    second,
+  )
+  expect plain.plus(odd_row.transposed()) fails MatrixError.unlike_entries(
+    Position { row: 0, column: at },
+    one,
+    second,
+  )
+  expect plain.times(odd_row) fails MatrixError.unlike_terms(at, one, second)
+  expect odd_row.power(2) fails MatrixError.unlike_diagonal(at, one, second)
+}

@@ -18,3 +18,11 @@ test "even a zero can't be added to another dimension" {
 
   expect "{Unlike { left: meter, right: radian }}" == "the dimensions m and rad differ"
 }
+
+test "the numbers follow plain arithmetic, whatever their signs" {
+  (a, b) = (each(-6.0, 1.0), each(-4.0, 2.0))
+  expect Quantity(a, meter).plus(Quantity(b, meter)).value == a + b
+  expect Quantity(a, meter).minus(Quantity(b, meter)).value == a - b
+  expect Quantity(a, meter).times(Quantity(b, second)).value == a * b
+  expect Quantity(a, meter).per(Quantity(b, second)).value == a / b
+}

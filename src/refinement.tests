@@ -21,3 +21,9 @@ test "a guess that can't be mended is refused" {
 test "no guess passes for the inverse of a singular matrix" {
   expect refine(grid_of([1.0, 2.0, 2.0, 4.0]), grid_of([0.04, 0.08, 0.08, 0.16])) is none
 }
+
+test "a guess that starts far off is mended in the end" {
+  mended =
+    refine(matrix(), grid_of(exact).map(value => value / 100.0)) else panic("the guess was refused")
+  for i, value in mended.values { expect (value / exact[i]).is_near(1.0, 1e-14) }
+}

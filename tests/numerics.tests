@@ -2,7 +2,9 @@
 
 import dimensioned { Matrix, Shape }
 import random
-import ./numbers { expect_inverts, inverse_at_another_scale, plain, scales, square }
+import ./numbers {
+  expect_identity, expect_inverts, inverse_at_another_scale, plain, scales, square,
+}
 
 fn determinant(values: [List<F64>]) -> F64 { plain(values).determinant().value }
 
@@ -177,4 +179,24 @@ test "a chain of nearly singular blocks is inverted, at any scale" {
 fn chain_entry(i: Size, j: Size, bits: Int) -> F64 {
   if i == j and i % 2 == 1 { return 1.0 + 1.0.ldexp(-bits) }
   if i / 2 == j / 2 or j == i + 1 { 1.0 } else { 0.0 }
+}
+
+test "an inverse isn't refused because some of its entries cancel to 0" {
+  var rng = random.new(3)
+  for _ in 0..3000 {
+    size = 4 + rng.below(5)
+    whole =
+      square(size, (i, j) => if i == j or rng.below(2) == 0 { F64(rng.below(3) - 1) } else { 0.0 })
+
+    // Its determinant is a whole number, so it's either singular or far from it.
+    if whole.determinant().value.abs() > 0.5 {
+      expect_identity(inverse_at_another_scale(whole, edit rng).times(whole), 1e-12)
+    }
+  }
+}
+
+test "a NaN or an infinity passes through a product, even beside a zero" {
+  odd = plain([[each(F64.nan(), F64.infinity())]])
+  expect plain([[0.0]]).times(odd).values()[0][0].is_nan()
+  expect odd.times(plain([[0.0]])).values()[0][0].is_nan()
 }
