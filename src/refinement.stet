@@ -27,14 +27,15 @@ internal fn refine(matrix: Grid, take guess: Grid) -> Grid? {
       sizes: inverse.map(value => value.abs()).times(residual.sizes),
     }
 
-    // This is Newton's method.
-    inverse = inverse.combine(correction.totals, (value, change) => value + change)
-
-    // It also comes to rest on a guess that's singular, but then the residual's diagonal adds up to
-    // the number of ranks that are missing.
+    // A singular guess wouldn't move either, but then the residual's diagonal adds up to the number
+    // of ranks that are missing.
     if correction.is_only_rounding() and residual.totals.diagonal_sum().abs() < 0.5 {
       return inverse
     }
+
+    // This is Newton's method. Don't take a step that isn't needed: elimination's errors mostly
+    // cancel in the inverse times the matrix, and this step's don't.
+    inverse = inverse.combine(correction.totals, (value, change) => value + change)
   }
 
   none

@@ -27,3 +27,9 @@ test "a guess that starts far off is mended in the end" {
     refine(matrix(), grid_of(exact).map(value => value / 100.0)) else panic("the guess was refused")
   for i, value in mended.values { expect (value / exact[i]).is_near(1.0, 1e-14) }
 }
+
+test "a guess is left alone if the matrix's own rounding could cause its error" {
+  large = 2.0.powi(30)
+  guess = grid_of([large + 1.0, -large, -large, large * (1.0 + 1e-12)])
+  expect refine(grid_of([1.0, 1.0, 1.0, 1.0 + 1.0 / large]), guess) == guess
+}

@@ -5,7 +5,7 @@ import dimensioned { Matrix }
 import random
 import ./numbers { expect_identity, inverse_at_another_scale, square }
 
-type Family = wilkinson | foster | wright | uneven_wright | shuffled_triangle
+type Family = wilkinson | foster | wright | uneven_wright
 
 fn member_of(family: Family, size: Size) -> Matrix {
   square(size, (i, j) => match family {
@@ -17,7 +17,6 @@ fn member_of(family: Family, size: Size) -> Matrix {
     } else {
       shooting_entry(size, i, j, 0.55, 0.5)
     }
-    :shuffled_triangle => [1.0, 2.4, 1.92, 0.512].get(i * 7 % size - j * 7 % size) else 0.0
   })
 }
 
@@ -51,6 +50,38 @@ test "a matrix whose entries could grow has an accurate inverse, however it's sc
   var rng = random.new(1)
   expect_identity(matrix.inverse().times(matrix), 1e-12)
   expect_identity(inverse_at_another_scale(matrix, edit rng).times(matrix), 1e-12)
+}
+
+test "each entry of a shuffled triangle's inverse is as accurate as rounding allows" {
+  // The bands are the coefficients of (1 + 0.8 x)^3, so the inverse's are those of its reciprocal.
+  size = each(30, 60, 150)
+  direction = each(1, -1)
+  matrix = square(
+    size,
+    (i, j) => [1.0, 2.4, 1.92, 0.512].get(direction * (i * 7 % size - j * 7 % size)) else 0.0,
+  )
+  expected = square(size, (i, j) => {
+    band = direction * (i * 7 % size - j * 7 % size)
+    if band < 0 { 0.0 } else { F64((band + 1) * (band + 2) / 2) * (-0.8).powi(band) }
+  })
+
+  // This is how far each entry could move for a relative change in the matrix's entries.
+  exact = expected.values()
+  unsigned = square(size, (i, j) => exact[i][j].abs())
+  sensitivity = unsigned.times(matrix).times(unsigned).values()
+
+  var rng = random.new(1)
+  found = if each(false, true) {
+    inverse_at_another_scale(matrix, edit rng)
+  } else {
+    matrix.inverse()
+  }
+
+  for i, row in found.minus(expected).values() {
+    for j, error in row {
+      expect error.abs() <= 4.0 * F64(size) * F64.epsilon() * sensitivity[i][j]
+    }
+  }
 }
 
 test "growth doesn't get a matrix called singular, or spoil its determinant" {
