@@ -107,8 +107,6 @@ pub proof fn ratio_is_kept(known: Powers, ratio: Powers) {
   claim known.times(ratio).per(known) == ratio, known.per(known.per(ratio)) == ratio
 
   commutes(known, ratio)
-  division_undoes(ratio, known)
-  division_undoes(known, ratio)
   commutes(known.per(ratio), ratio)
   division_undoes(ratio, known.per(ratio))
 }
@@ -125,7 +123,6 @@ pub proof fn common_factor_cancels(a: Powers, b: Powers, factor: Powers) {
 
   common_divisor_cancels(a.times(factor), b.times(factor), factor)
   division_undoes(a, factor)
-  division_undoes(b, factor)
 }
 
 pub proof fn dividing_by_ratio(a: Powers, b: Powers, c: Powers) {
@@ -160,7 +157,7 @@ pub proof fn factors_cancel(a: Powers, x: Powers, y: Powers, d: Powers) {
   division_undoes(a.times(y), d)
   commutes(a, x)
   commutes(a, y)
-  division_undoes(x, a)
+  division_undoes(x, a)  // This and the next are the division by a.
   division_undoes(y, a)
 }
 

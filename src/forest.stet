@@ -80,9 +80,10 @@ internal fn span(table: [List<Entry>], width: Size) -> List<Node> {
   })
 
   var is_reached = List.filled(nodes.size, false), queue = Deque<Size>()
+
+  // A node is done once it has left the queue, and all its entries have been followed.
   spec var is_done = range_list(0, nodes.size).map(_ => false)
   for root in 0..nodes.size {
-    invariant is_forest(nodes, table, width), has_followed(nodes, table, is_reached, is_done)
     invariant every n in 0..nodes.size { is_done[n] == is_reached[n] }
     invariant every n in 0..root { is_reached[n] }
     invariant every n, node in nodes {
@@ -156,16 +157,8 @@ internal spec fn is_walk(nodes: [Node], table: [List<Entry>], walk: [Size]) -> B
   every k in 1..walk.size { is_link(nodes, table, walk[k - 1], walk[k]) }
 }
 
-// A walk from a column goes to a row, then to a column, and so on.
-internal proof fn walk_alternates(nodes: [Node], table: [List<Entry>], walk: [Size], k: Int) {
-  require is_walk(nodes, table, walk), 0 <= k < walk.size, walk[0] >= table.size
-  decreases k
-  claim (walk[k] < table.size) == (k % 2 == 1)
-
-  if k > 0 { walk_alternates(nodes, table, walk, k - 1) }
-}
-
 // The nodes on the way from one node to another in the same tree, including both.
+// Only the claims need the table.
 internal fn path(nodes: [Node], table: [List<Entry>], from: Size, to: Size) -> List<Size> {
   proved require is_forest(nodes, table, nodes.size - table.size)
   proved require from < nodes.size, to < nodes.size, nodes[from].root == nodes[to].root

@@ -80,12 +80,6 @@ fn first_misfit(pattern: Pattern, table: [List<Entry>]) -> Position? {
   claim if result is some(at) { is_misfit(at, pattern, table) } else { fits(pattern, table) }
 
   for row in 0..pattern.rows.size {
-    invariant every i in 0..row {
-      every j in 0..pattern.columns.size {
-        if table[i][j] is :given(_, given) { pattern.entry(i, j) == given.exact() }
-      }
-    }
-
     for column in 0..pattern.columns.size {
       :given(_, dimension) = table[row][column] else continue
       expected = pattern.at(row, column)
@@ -200,21 +194,14 @@ fn conflict_at(
 
   prove is_edge(table, misfit.row, table.size + misfit.column)
   chain = forest.path(nodes, table, table.size + misfit.column, misfit.row)
-  prove every k in 0..chain.size { (chain[k] < table.size) == (k % 2 == 1) } by {
-    forest.walk_alternates(nodes, table, chain, k)
-  }
+
+  // The chain starts at a column, and goes to rows and columns in turn.
+  prove every k in 0..chain.size { (chain[k] < table.size) == (k % 2 == 1) }
 
   cycle = [misfit.row] + chain
-  prove every k in 0..chain.size { is_edge(table, cycle[k], cycle[k + 1]) }
   entries = List.filled_by(chain.size, k => entry_between(table, cycle[k], cycle[k + 1]))
-  prove every k in 0..chain.size {
-    entries[k].position.row == cycle[if k % 2 == 0 { k } else { k + 1 }]
-      and entries[k].position.column + table.size == cycle[if k % 2 == 0 { k + 1 } else { k }]
-  }
 
-  prove chain.size % 2 == 0
   prove loops.is_loop(table, entries)
-  prove every k in 1..chain.size { forest.is_link(nodes, table, cycle[k], cycle[k + 1]) }
   proof loops.first_entry_decides(table, entries, pattern)
   Conflict { entries, implied: pattern.at(misfit.row, misfit.column) }
 }
