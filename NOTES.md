@@ -32,5 +32,8 @@
 - NaNs and infinities pass through sums and products as they do for floats. They make a determinant
   NaN. An inverse is refused if it or the matrix has one.
 - A singular matrix's determinant may be a rounding error instead of exactly 0.
-- In an inverse, an entry that's over 10^308 times smaller than others in its row may count as 0.
+- If the entries of a matrix, or of its inverse, differ by some 300 powers of ten, underflow may make
+  entries of the inverse 0 or inexact.
+- `:singular` also covers a matrix whose inverse exists but can't be found accurately. The known case is
+  a triangular matrix of hundreds of rows, in shuffled order, on which elimination overflows.
 - There are eight base dimensions: the SI's seven, and angle. A count such as pixels is a pure number.

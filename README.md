@@ -56,31 +56,57 @@ An entry of a table is `:given(number, dimension)`, `:number(number)` to leave i
 An operation can fail with a `MatrixError`, which says which dimensions or sizes clashed. A power
 needs the whole diagonal to have one dimension, so a motion can be squared, but a covariance of meters
 and radians can't. An inverse is refused as `:singular` if rounding could be all that keeps the matrix
-from being singular.
+from being singular, or if it can't be found accurately.
 
-A product or an inverse of 6x6 matrices takes a few microseconds, and of 1000x1000 ones about a second.
+A product or an inverse of 6x6 matrices takes a few microseconds, and of 1000x1000 ones under a second.
+The rare inverse that has to be mended (see below) can take ten times as long.
 
 ## What's proved
-These hold for every call that finishes. They're about dimensions, and not about the numbers.
-- Multiplying and dividing dimensions, and raising them to powers, is exact for fractions of any size.
-  Two dimensions are equal exactly when their exponents are.
+These are about dimensions, and not about the numbers. A program that adds the package gets the proofs
+too, and `stet prove deps` checks them.
+
+Tables:
 - A matrix that's made from a table has every dimension that the table gives, and no other way of
   filling in the blanks would fit.
-- A sum or a product of matrices, or of a matrix and a vector, is accepted exactly when the sizes fit
-  and it adds only like terms. Each entry of the result has the dimension of its terms. A transpose
-  keeps each entry's dimension.
+- A table that fits no pattern is always refused with a loop. The loop is made of your own entries, it
+  does conflict, and the dimension that it implies is the one that would mend it.
+- A table that has an entry, and whose rows are of one length, is refused in only two cases: no pattern
+  fits it, or some pattern does but the blank that's named could have any dimension at all.
+- Making a matrix from a table always ends, and doesn't panic. That leaves out running out of memory
+  or stack, and counting the entries of a table too large for any memory.
+
+Everything else is proved for the calls that return or are refused, and not against panics:
+- Multiplying and dividing dimensions, and raising them to powers, is exact for fractions of any size.
+  Two dimensions are equal exactly when their exponents are.
+- Quantities can be added exactly when their dimensions are equal. Their sums, products, ratios and
+  square roots have the right dimensions.
+- `Vector.of`, `Matrix(rows, columns, numbers)`, `filled_by` and `identity` give each entry the
+  dimension that you asked for, and refuse only what's empty or the wrong size. `filled_by` is proved
+  only with the closures that the package itself passes.
+- A sum, a product or a dot product of matrices and vectors is accepted exactly when the sizes fit and
+  it adds only like terms. Each entry of the result has the dimension of its terms.
+- A transpose keeps each entry's dimension, and scaling multiplies each by the factor's. An entry of an
+  outer product or a covariance has the product of two entries' dimensions.
 - An inverse is never refused for a square matrix's dimensions. A matrix times its inverse, in either
-  order, accepts a vector that fits it and leaves that vector's dimensions unchanged (src/laws.stet).
+  order, accepts a vector that fits it and leaves that vector's dimensions unchanged (proved.stet and
+  src/laws.stet). That says nothing of a matrix that's refused for its numbers.
 - A matrix can be squared, or raised to a higher power, exactly when its product with itself makes
-  sense. The power has the dimensions of the repeated product.
+  sense. The power has the dimensions of the repeated product. The power 1 of a square matrix is that
+  matrix, and the power -1 has its inverse's dimensions.
 - Every square matrix has a determinant, whose dimension is the product of the diagonal's.
-- A table is refused for a conflict only if no pattern fits it. That rests on a check, made on every
-  such refusal, that the loop is made of your own entries and does conflict.
+
+## What's checked on every call
+Each inverse is multiplied by its matrix before it's returned. If any entry is off by much more than
+rounding the matrix's own entries could cause, the inverse is mended or refused (src/refinement.stet).
+That check is tested, and not proved. It can't see what underflows, so it may miss errors where entries
+differ by some 300 powers of ten. A determinant has no such check, and nor do the products that a
+negative power takes after the inverse.
 
 ## What's only tested
-- That a loop is always found when no pattern fits, and that a blank that's called undetermined really
-  is. All small tables are compared with a brute-force search.
 - All the numbers, and when a matrix counts as singular. They're compared with arithmetic by hand,
-  Cramer's rule and textbook elimination, with rows and columns scaled by up to 10^60.
-- The units' definitions, the other constructors, scaling, dot and outer products, arithmetic on
-  quantities, printing, and the details that a refusal gives.
+  Cramer's rule, textbook elimination and formulas, with rows and columns scaled by up to 10^60. The
+  tests include matrices whose entries grow during elimination, and a few that are 1000x1000.
+- That a conflict's loop repeats no entry.
+- That a determinant's other terms have the same dimension as the diagonal's.
+- The derived units' definitions, comparing matrices with `==`, printing, and the details of refusals
+  other than conflicts and undetermined blanks.
