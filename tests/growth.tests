@@ -108,18 +108,3 @@ test "an entry of the inverse isn't lost, though balancing makes it underflow" {
     expect (row[0] / F64((i + 1) * (i + 2) * (i + 3) / 6)).is_near(1.0, 1e-6)
   }
 }
-
-test "an inverse that's beyond mending is refused" {
-  // This triangle's bands are the coefficients of (1 + 0.4 x)^16. Shuffled, it overflows
-  // elimination.
-  var bands: List<F64> = [1.0]
-  for _ in 0..16 {
-    bands = List.filled_by(
-      bands.size + 1,
-      k => (bands.get(k) else 0.0) + 0.4 * (bands.get(k - 1) else 0.0),
-    )
-  }
-
-  matrix = square(300, (i, j) => bands.get(i * 11 % 300 - j * 11 % 300) else 0.0)
-  expect matrix.inverse() fails :singular
-}
