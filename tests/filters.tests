@@ -2,6 +2,7 @@
 // But that's through heavy cancellation, which elimination in the wrong order spoils.
 
 import dimensioned { Matrix }
+import random
 import ./numbers { square }
 
 // A triangle whose bands are the coefficients of (1 + weight x)^passes. Its rows and columns are
@@ -42,15 +43,35 @@ fn unsigned(matrix: Matrix) -> Matrix {
 
 fn expect_accurate(filter: Filter) {
   (matrix, expected) = (filter.matrix(), filter.inverse())
+  found = matrix.inverse()
 
-  // This is how far each entry could move for a relative change in the matrix's entries.
-  sensitivity = unsigned(expected).times(unsigned(matrix)).times(unsigned(expected)).values()
+  // A relative change in the matrix's entries could turn one inverse into the other, if they differ
+  // by no more than that change times this.
+  sensitivity = unsigned(expected).times(unsigned(matrix)).times(unsigned(found)).values()
   rounding = 4.0 * F64(filter.order.size) * F64.epsilon()
-  for i, row in matrix.inverse().minus(expected).values() {
+  for i, row in found.minus(expected).values() {
     for j, error in row { expect error.abs() <= rounding * sensitivity[i][j] }
   }
 }
 
 test "a large shuffled triangle is inverted" {
   expect_accurate(Filter { passes: 16, weight: 0.4, order: strided(300, 11) })
+}
+
+type Listing = in_order | in_strides | shuffled
+
+fn any_filter(size: Size, listing: Listing, edit rng: random.Rng) -> Filter {
+  var order = strided(size, if listing is :in_strides { 2 + rng.below(10) } else { 1 })
+  if listing is :shuffled { rng.shuffle(edit order) }
+
+  // The condition number is at most ((1 + weight) / (1 - weight))^passes, which is a million.
+  passes = 6 + rng.below(19)
+  ratio = 1e6.pow(1.0 / F64(passes))
+  sign = if rng.below(2) == 0 { 1.0 } else { -1.0 }
+  Filter { passes, weight: sign * (ratio - 1.0) / (ratio + 1.0), order }
+}
+
+test "a triangle is inverted accurately, in whatever order it's listed" {
+  var rng = random.new(each(1..=4))
+  expect_accurate(any_filter(each(31, 401), each(Listing.all), edit rng))
 }
