@@ -34,6 +34,5 @@
 - A singular matrix's determinant may be a rounding error instead of exactly 0.
 - If the entries of a matrix, or of its inverse, differ by some 300 powers of ten, underflow may make
   entries of the inverse 0 or inexact.
-- `:singular` also covers a matrix whose inverse exists but can't be found accurately. The known case is
-  a triangular matrix of hundreds of rows, in shuffled order, on which elimination overflows.
+- `:singular` also covers a matrix whose inverse exists but can't be found accurately.
 - There are eight base dimensions: the SI's seven, and angle. A count such as pixels is a pure number.

@@ -20,6 +20,20 @@ internal fn Balance.entry(self, grid: Grid, row: Size, column: Size) -> F64 {
   grid.at(row, column).ldexp(@row_shifts[row] + @column_shifts[column])
 }
 
+// A column stands with the row that it's matched with.
+internal fn Balance.column_standing(self, column: Size) -> Standing {
+  @standings[@matched_rows[column]]
+}
+
+// The columns, with each block's together and ahead of the blocks that it leads to. With their
+// matched rows in the same order, there are only zeros below the blocks.
+internal fn Balance.columns_by_block(self) -> List<Size> {
+  List<Size>.filled_by(@matched_rows.size, column => column).sorted_by(column => {
+    Standing { block, reach, .. } = @column_standing(column)
+    (-reach, block)
+  })
+}
+
 // Turns the balanced grid's inverse into the grid's own.
 internal fn Balance.undo_in_inverse(self, inverse: Grid) -> Grid {
   Grid.filled_by(

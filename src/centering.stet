@@ -7,6 +7,9 @@ internal data Standing {
   // Two rows are in one block if chains of nonzero entries lead from each to the other. Nothing
   // ties one block's scale to another's, so their rows never compete.
   block: Size,
+  // How many rows this one's chains lead to. If one block leads to another, it has the larger
+  // reach.
+  reach: Size,
   // The row's entries count as if they were multiplied by 2 to this power.
   log_weight: F64,
 }
@@ -26,7 +29,8 @@ internal fn standings(take gaps: List<List<F64>>) -> List<Standing> {
       count += 1
     }
 
-    Standing { block, log_weight: total / F64(count) }
+    reach = chains[i].count(gap => gap.is_finite())
+    Standing { block, reach, log_weight: total / F64(count) }
   })
 }
 

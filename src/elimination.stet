@@ -21,10 +21,15 @@ type Factors {
 fn factor(grid: Grid) -> Factors? {
   balance = try balancing.balance(grid)
   size = grid.width
+
+  // In any other order, one block's pivots would eliminate entries from another's rows. Nothing
+  // would limit how far those grew.
+  column_order = balance.columns_by_block()
+  row_order = column_order.map(j => balance.matched_rows[j])
   var factors = Factors {
-    rows: balance.matched_rows.map(i => List.filled_by(size, j => balance.entry(grid, i, j))),
-    row_order: balance.matched_rows,
-    column_order: List.filled_by(size, j => j),
+    rows: row_order.map(i => column_order.map(j => balance.entry(grid, i, j))),
+    row_order,
+    column_order,
     balance,
   }
 
@@ -59,14 +64,12 @@ fn Factors.place_pivot(edit self, k: Size) -> Bool {
   }
 }
 
-// Picks the row of row k's block with the largest weighted entry in column k, or none if they're
-// all zero. Weights are only good to a factor of 2, so a row has to win by that much to displace
-// row k.
+// Picks the row with the largest weighted entry in column k, or none if they're all zero. Weights
+// are only good to a factor of 2, so a row has to win by that much to displace row k.
 fn Factors.pivot_row(self, k: Size) -> Size? {
   var best: Size? = none, to_beat = -F64.infinity()
   for i in k..@rows.size {
-    Standing { block, log_weight } = @row_standing(i)
-    if block != @row_standing(k).block { continue }
+    log_weight = @balance.standings[@row_order[i]].log_weight
     score = @rows[i][k].abs().log2() + log_weight + if i == k { 1.0 } else { 0.0 }
     if score > to_beat { (best, to_beat) = (i, score) }
   }
@@ -74,12 +77,12 @@ fn Factors.pivot_row(self, k: Size) -> Size? {
   best
 }
 
-// Picks a column for row k in the same way. It has to win by a factor of 4, since a swap of columns
-// is slow, and is only there to stop entries from growing.
+// Picks a column of row k's block in the same way. It has to win by a factor of 4, since a swap of
+// columns is slow, and is only there to stop entries from growing.
 fn Factors.pivot_column(self, k: Size) -> Size {
   var best = k, to_beat = -F64.infinity()
   for j in k..@rows.size {
-    Standing { block, log_weight } = @column_standing(j)
+    Standing { block, log_weight, .. } = @column_standing(j)
     if block != @column_standing(k).block { continue }
     score = @rows[k][j].abs().log2() - log_weight + if j == k { 2.0 } else { 0.0 }
     if score > to_beat { (best, to_beat) = (j, score) }
@@ -88,12 +91,8 @@ fn Factors.pivot_column(self, k: Size) -> Size {
   best
 }
 
-fn Factors.row_standing(self, i: Size) -> Standing { @balance.standings[@row_order[i]] }
-
 // A column is divided by the weight that its matched row is multiplied by.
-fn Factors.column_standing(self, j: Size) -> Standing {
-  @balance.standings[@balance.matched_rows[@column_order[j]]]
-}
+fn Factors.column_standing(self, j: Size) -> Standing { @balance.column_standing(@column_order[j]) }
 
 internal fn determinant(grid: Grid) -> F64 {
   require grid.height == grid.width
