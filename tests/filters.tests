@@ -5,9 +5,9 @@ import dimensioned { Matrix }
 import random
 import ./numbers { square }
 
-// A triangle whose bands are the coefficients of (1 + weight x)^passes. Its rows and columns are
-// both listed in `order`.
-data Filter { passes: Int, weight: F64, order: List<Int> }
+// A triangle whose bands are the coefficients of (1 + weight x)^passes, with `feedback` in its far
+// corner. Its rows and columns are both listed in `order`.
+data Filter { passes: Int, weight: F64, feedback: F64 = 0.0, order: List<Int> }
 
 // The first coefficients of (1 + weight x)^power, for a power of either sign.
 fn Filter.bands(self, power: Int) -> List<F64> {
@@ -25,12 +25,16 @@ fn Filter.listed(self, value_at: fn(Int, Int) -> F64) -> Matrix {
 
 fn Filter.matrix(self) -> Matrix {
   bands = @bands(@passes)
-  @listed((i, j) => bands.get(i - j) else 0.0)
+  @listed((i, j) => if j - i == @order.size - 1 { @feedback } else { bands.get(i - j) else 0.0 })
 }
 
+fn Filter.determinant(self) -> F64 { 1.0 + @feedback * @bands(-@passes)[@order.size - 1] }
+
+// The feedback changes the triangle's inverse by Sherman and Morrison's formula.
 fn Filter.inverse(self) -> Matrix {
   bands = @bands(-@passes)
-  @listed((i, j) => bands.get(i - j) else 0.0)
+  gain = @feedback / @determinant()
+  @listed((i, j) => (bands.get(i - j) else 0.0) - gain * bands[i] * bands[@order.size - 1 - j])
 }
 
 // Visits every row, if the size and the stride have no common factor.
@@ -74,4 +78,8 @@ fn any_filter(size: Size, listing: Listing, edit rng: random.Rng) -> Filter {
 test "a triangle is inverted accurately, in whatever order it's listed" {
   var rng = random.new(each(1..=4))
   expect_accurate(any_filter(each(31, 401), each(Listing.all), edit rng))
+}
+
+test "a triangle with a trace of feedback is inverted" {
+  expect_accurate(Filter { passes: 24, weight: 0.3, feedback: 1e-200, order: strided(401, 11) })
 }
