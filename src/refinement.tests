@@ -1,3 +1,5 @@
+import random
+
 fn grid_of(values: [F64; 4]) -> Grid { Grid.filled_by(2, 2, (i, j) => values[2 * i + j]) }
 
 fn matrix() -> Grid { grid_of([1.0, 1e-30, 3.0, 1.0]) }
@@ -32,4 +34,33 @@ test "a guess is left alone if the matrix's own rounding could cause its error" 
   large = 2.0.powi(30)
   guess = grid_of([large + 1.0, -large, -large, large * (1.0 + 1e-12)])
   expect refine(grid_of([1.0, 1.0, 1.0, 1.0 + 1.0 / large]), guess) == guess
+}
+
+test "small entries are mended, however many digits too large they start" {
+  var rng = random.new(each(1..=3))
+
+  // The first four rows depend on the last four, but not the other way round.
+  base = Grid.filled_by(8, 8, (i, j) => if i >= 4 and j < 4 {
+    0.0
+  } else {
+    (if i == j { 1.0 } else { 0.0 }) + (rng.float() - 0.5) / 4.0
+  })
+
+  inverse = refine(base, Grid.identity(8)) else panic("the identity is a near guess")
+  error = 10.0.powi(each(-250, -100, 0, 100, 250))
+  guess = with_corner(inverse, _ => error * rng.float())
+  mended =
+    refine(with_corner(base, value => value.ldexp(-900)), guess) else panic("the guess was refused")
+  for i, value in with_corner(mended, value => value.ldexp(900)).values {
+    expect value.is_near(inverse.values[i], 1e-13)
+  }
+}
+
+// Changes the entries that tie the first four rows to the last four.
+fn with_corner(grid: Grid, change: fn(F64) -> F64) -> Grid {
+  Grid.filled_by(8, 8, (i, j) => if i < 4 and j >= 4 {
+    change(grid.at(i, j))
+  } else {
+    grid.at(i, j)
+  })
 }
