@@ -6,8 +6,9 @@
 
 import ./grid { Grid }
 
-// A round about doubles the number of correct digits, and a float's whole range is 632 digits.
-const most_rounds = 16
+// A round can't shrink an error by more than a float's 16 digits, since its own sums are rounded,
+// and it gains fewer on an ill-conditioned matrix. A float's whole range is 632 digits.
+const most_rounds = 64
 
 // Returns an inverse in which no entry is off by much more than rounding the matrix's own entries
 // could cause. Returns none if the guess can't be mended, or the check overflows.

@@ -40,9 +40,9 @@ fn Filter.inverse(self) -> Matrix {
 // Visits every row, if the size and the stride have no common factor.
 fn strided(size: Size, stride: Int) -> List<Int> { List.filled_by(size, i => i * stride % size) }
 
-fn unsigned(matrix: Matrix) -> Matrix {
+fn unsigned(matrix: Matrix, least: F64 = 0.0) -> Matrix {
   values = matrix.values()
-  square(values.size, (i, j) => values[i][j].abs())
+  square(values.size, (i, j) => max(values[i][j].abs(), least))
 }
 
 fn expect_accurate(filter: Filter) {
@@ -50,8 +50,12 @@ fn expect_accurate(filter: Filter) {
   found = matrix.inverse()
 
   // A relative change in the matrix's entries could turn one inverse into the other, if they differ
-  // by no more than that change times this.
-  sensitivity = unsigned(expected).times(unsigned(matrix)).times(unsigned(found)).values()
+  // by no more than that change times this. An entry that underflows is rounded as coarsely as the
+  // smallest normal number is.
+  sensitivity = unsigned(expected)
+    .times(unsigned(matrix))
+    .times(unsigned(found, F64.smallest_normal()))
+    .values()
   rounding = 4.0 * F64(filter.order.size) * F64.epsilon()
   for i, row in found.minus(expected).values() {
     for j, error in row { expect error.abs() <= rounding * sensitivity[i][j] }
