@@ -87,3 +87,9 @@ test "a triangle is inverted accurately, in whatever order it's listed" {
 test "a triangle with a trace of feedback is inverted" {
   expect_accurate(Filter { passes: 24, weight: 0.3, feedback: 1e-200, order: strided(401, 11) })
 }
+
+test "a triangle with a little feedback has the right determinant, and an inverse" {
+  filter = Filter { passes: 12, weight: 0.5, feedback: 0.001, order: strided(61, 2) }
+  expect filter.matrix().determinant().value.is_near(filter.determinant(), 1e-7)
+  expect_accurate(filter)
+}
