@@ -45,9 +45,10 @@ fn unsigned(matrix: Matrix, least: F64 = 0.0) -> Matrix {
   square(values.size, (i, j) => max(values[i][j].abs(), least))
 }
 
-fn expect_accurate(filter: Filter) {
+fn expect_accurate(filter: Filter) { expect_inverse_of(filter, filter.matrix().inverse()) }
+
+fn expect_inverse_of(filter: Filter, found: Matrix) {
   (matrix, expected) = (filter.matrix(), filter.inverse())
-  found = matrix.inverse()
 
   // A relative change in the matrix's entries could turn one inverse into the other, if they differ
   // by no more than that change times this. An entry that underflows is rounded as coarsely as the
@@ -92,4 +93,40 @@ test "a triangle with a little feedback has the right determinant, and an invers
   filter = Filter { passes: 12, weight: 0.5, feedback: 0.001, order: strided(61, 2) }
   expect filter.matrix().determinant().value.is_near(filter.determinant(), 1e-7)
   expect_accurate(filter)
+}
+
+// Converts the matrix to other units, which leaves its determinant as it was.
+fn rescaled(matrix: Matrix, shifts: [Int]) -> Matrix {
+  values = matrix.values()
+  square(values.size, (i, j) => values[i][j].ldexp(shifts[i] - shifts[j]))
+}
+
+test "a well-conditioned filter has an accurate determinant and inverse, at any order and scale" {
+  (size, listing) = (each(43, 61, 151), each(Listing.all))
+  var rng = random.new(u64(size))
+  for _ in 0..20 {
+    filter = Filter { ..any_filter(size, listing, edit rng), feedback: 0.1.powi(3 + rng.below(12)) }
+    shifts = List.filled_by(size, _ => rng.below(200))
+    matrix = rescaled(filter.matrix(), shifts)
+
+    // This is what rounding could do at a condition number of a million.
+    tolerance = 4e6 * F64(size) * F64.epsilon()
+    expect (matrix.determinant().value / filter.determinant()).is_near(1.0, tolerance)
+    expect_inverse_of(filter, rescaled(matrix.inverse(), shifts.map(shift => -shift)))
+  }
+}
+
+test "two filters in a chain have the product of their determinants" {
+  var rng = random.new(each(1..=10))
+  first = Filter { ..any_filter(61, :shuffled, edit rng), feedback: 1e-3 }
+  second = Filter { ..any_filter(61, :shuffled, edit rng), feedback: 1e-6 }
+  (upper, lower) = (first.matrix().values(), second.matrix().values())
+  chain = square(122, (i, j) => match (i % 2, j % 2) {
+    (0, 0) => upper[i / 2][j / 2]
+    (1, 1) => lower[i / 2][j / 2]
+    (1, 0) => rng.float()
+    else => 0.0
+  })
+
+  expect (chain.determinant().value / first.determinant()).is_near(second.determinant(), 1e-7)
 }
