@@ -4,7 +4,7 @@
 // factors is near 1 and no entry is larger. The scales are powers of two, so they round nothing.
 
 import ./centering { Standing }
-import ./grid { Grid }
+import ./grid { Grid, unsigned_dot }
 
 // The entry (i, j) is to be multiplied by 2^(row_shifts[i] + column_shifts[j]).
 internal data Balance {
@@ -16,8 +16,12 @@ internal data Balance {
   standings: List<Standing>,
 }
 
-internal fn Balance.entry(self, grid: Grid, row: Size, column: Size) -> F64 {
-  grid.at(row, column).ldexp(@row_shifts[row] + @column_shifts[column])
+internal fn Balance.apply(self, grid: Grid) -> Grid {
+  Grid.filled_by(
+    grid.height,
+    grid.width,
+    (i, j) => grid.at(i, j).ldexp(@row_shifts[i] + @column_shifts[j]),
+  )
 }
 
 // A column stands with the row that it's matched with.
@@ -41,6 +45,27 @@ internal fn Balance.undo_in_inverse(self, inverse: Grid) -> Grid {
     inverse.width,
     (i, j) => inverse.at(i, j).ldexp(@column_shifts[i] + @row_shifts[j]),
   )
+}
+
+// The largest term is a poor guide if the large terms cancel, and the balanced grid can then be
+// nearly singular though the grid isn't. Even a very rough inverse shows a better scale. This gives
+// each column its row sum in |inverse| |balanced|, which is a step toward the scale with the least
+// condition number, and then evens out the rows. Returns none if the sums overflow.
+internal fn Balance.refitted(self, balanced: Grid, inverse: Grid) -> Balance? {
+  columns = unsigned_times(inverse, unsigned_times(balanced, List.filled(balanced.width, 1.0)))
+  rows = unsigned_times(balanced, columns)
+  if not (rows + columns).all(size => size.is_finite()) { return none }
+  Balance {
+    row_shifts: List.filled_by(rows.size, i => @row_shifts[i] - rows[i].frexp().1),
+    column_shifts: List.filled_by(columns.size, j => @column_shifts[j] + columns[j].frexp().1),
+    matched_rows: @matched_rows,
+    // The shifts now hold all that's known of the rows' weights.
+    standings: @standings.map(standing => Standing { ..standing, log_weight: 0.0 }),
+  }
+}
+
+fn unsigned_times(grid: Grid, weights: [F64]) -> List<F64> {
+  List.filled_by(grid.height, row => unsigned_dot(grid.row(row), weights))
 }
 
 // Logarithms are kept as whole numbers of steps, so that the search's sums are exact. The steps

@@ -1,9 +1,10 @@
-// Gaussian elimination on a balanced grid.
+// Gaussian elimination on a balanced grid. If the pivots turn out to be poor, the grid is balanced
+// another way and eliminated again.
 
 import ./balancing { Balance }
 import ./centering { Standing }
 import ./errors { MatrixError }
-import ./grid { Grid, add_multiple }
+import ./grid { Grid, add_multiple, unsigned_dot }
 import ./refinement
 
 // A balanced grid with its rows and columns reordered, as the product of a lower and an upper
@@ -18,16 +19,15 @@ type Factors {
 }
 
 // Returns none if the grid is plainly singular. Rounding may hide that, and leave a tiny pivot.
-fn factor(grid: Grid) -> Factors? {
-  balance = try balancing.balance(grid)
-  size = grid.width
+fn factor(balanced: Grid, take balance: Balance) -> Factors? {
+  size = balanced.width
 
   // In any other order, one block's pivots would eliminate entries from another's rows. Nothing
   // would limit how far those grew.
   column_order = balance.columns_by_block()
   row_order = column_order.map(j => balance.matched_rows[j])
   var factors = Factors {
-    rows: row_order.map(i => column_order.map(j => balance.entry(grid, i, j))),
+    rows: row_order.map(i => column_order.map(j => balanced.at(i, j))),
     row_order,
     column_order,
     balance,
@@ -94,11 +94,77 @@ fn Factors.pivot_column(self, k: Size) -> Size {
 // A column is divided by the weight that its matched row is multiplied by.
 fn Factors.column_standing(self, j: Size) -> Standing { @balance.column_standing(@column_order[j]) }
 
+// One elimination, and how well it went.
+type Attempt {
+  factors: Factors,
+  // The balanced grid's inverse, before it's checked.
+  inverse: Grid,
+  // Rounding moves the determinant by up to about this many of its last places. It's infinite if
+  // rounding could be all that keeps the grid from being singular.
+  error: F64,
+}
+
+fn attempt(balanced: Grid, take balance: Balance) -> Attempt? {
+  factors = try factor(balanced, balance)
+  solved = factors.inverse()
+  inverse = factors.in_grid_order(solved)
+  is_clear = factors.is_clear_of_rounding(solved)
+  error = if is_clear { factors.determinant_error(solved) } else { F64.infinity() }
+  Attempt { factors, inverse, error }
+}
+
+// Whether the error is near what rounding the grid's own entries would cause, which no choice of
+// pivots could avoid. Good pivots on a dense grid are within a few times its size of that.
+fn Attempt.is_sound(self, balanced: Grid) -> Bool {
+  var unavoidable = 0.0
+  for i in 0..balanced.height {
+    for j, value in balanced.row(i) { unavoidable += (value * @inverse.at(j, i)).abs() }
+  }
+
+  @error < 100.0 * F64(balanced.height) * unavoidable
+}
+
+// Few grids need a second attempt. But a singular one may use them all, since it looks just like
+// one that's poorly balanced.
+const most_attempts = 8
+
+// Returns the first attempt that's sound, or else the one with the least error. Returns none if the
+// grid is plainly singular.
+fn best_attempt(grid: Grid) -> Attempt? {
+  var best: Attempt? = none, balance = try balancing.balance(grid)
+  for _ in 0..most_attempts {
+    balanced = balance.apply(grid)
+    latest = attempt(balanced, balance) else break
+    if latest.is_sound(balanced) { return latest }
+
+    next = balance.refitted(balanced, latest.inverse)
+    if best is none or (best is some(known) and latest.error < known.error) { best = latest }
+    balance = next else break
+  }
+
+  best
+}
+
+// A change to the entry (i, j) changes the determinant in proportion to the inverse's (j, i), and
+// elimination's rounding is like a change of the last place in each entry of |L| |U|.
+fn Factors.determinant_error(self, inverse: [List<F64>]) -> F64 {
+  unsigned = @rows.map(row => row.map(value => value.abs()))
+  var error = 0.0
+  for i, row in unsigned {
+    var sizes = List.filled_by(row.size, j => if j < i { 0.0 } else { row[j] })
+    for k in 0..i { add_multiple(edit sizes[k..], row[k], unsigned[k][k..]) }
+    for j, size in sizes { error += size * inverse[j][i].abs() }
+  }
+
+  error
+}
+
 internal fn determinant(grid: Grid) -> F64 {
   require grid.height == grid.width
 
   if not grid.is_finite() { return F64.nan() }
-  Factors { rows, row_order, column_order, balance } = factor(grid) else return 0.0
+  Attempt { factors, .. } = best_attempt(grid) else return 0.0
+  Factors { rows, row_order, column_order, balance } = factors
 
   // The power of two is kept apart, so that only the final answer can overflow or underflow.
   var fraction = sign_of(row_order) * sign_of(column_order)
@@ -124,12 +190,10 @@ internal fn inverse(grid: Grid) -> Grid fails MatrixError {
   claim if fails { fails :singular or fails :not_finite }
 
   if not grid.is_finite() { fail :not_finite }
-  factors = factor(grid) else fail :singular
-  solved = factors.inverse()
-  if not factors.is_clear_of_rounding(solved) { fail :singular }
+  best = best_attempt(grid) else fail :singular
+  if not best.error.is_finite() { fail :singular }
 
-  checked =
-    checked_inverse(grid, factors.balance, factors.in_grid_order(solved)) else fail :singular
+  checked = checked_inverse(grid, best.factors.balance, best.inverse) else fail :singular
   if not checked.is_finite() { fail :not_finite }
   checked
 }
@@ -152,8 +216,7 @@ fn checked_inverse(grid: Grid, balance: Balance, guess: Grid) -> Grid? {
   if refinement.refine(grid, balance.undo_in_inverse(guess)) is some(checked) { return checked }
 
   // But in that scale, the check can overflow.
-  balanced = Grid.filled_by(grid.height, grid.width, (i, j) => balance.entry(grid, i, j))
-  balance.undo_in_inverse(try refinement.refine(balanced, guess))
+  balance.undo_in_inverse(try refinement.refine(balance.apply(grid), guess))
 }
 
 // The rows of the inverse of L U.
@@ -215,10 +278,4 @@ fn Factors.is_clear_of_rounding(self, inverse: [List<F64>]) -> Bool {
   }
 
   false
-}
-
-fn unsigned_dot(row: [F64], weights: [F64]) -> F64 {
-  var total = 0.0
-  for i, value in row { total += value.abs() * weights[i] }
-  total
 }

@@ -1,11 +1,12 @@
-// The check on an inverse would mend what poor pivots do, and so hide them. These tests go round
-// it.
+// A second attempt or the check on an inverse would mend what poor pivots do, and so hide them.
+// These tests go round both.
 
 import random
 
 fn unchecked_inverse(grid: Grid) -> Grid {
-  factors = factor(grid) else panic("the grid isn't singular")
-  factors.balance.undo_in_inverse(factors.in_grid_order(factors.inverse()))
+  balance = balancing.balance(grid) else panic("the grid isn't singular")
+  first = attempt(balance.apply(grid), balance) else panic("the grid isn't singular")
+  balance.undo_in_inverse(first.inverse)
 }
 
 fn expect_inverts_at_any_scale(base: Grid, edit rng: random.Rng) {

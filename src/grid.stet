@@ -77,3 +77,9 @@ internal fn add_multiple(edit target: [F64], factor: F64, source: [F64]) {
 
   for i, value in source { target[i] += factor * value }
 }
+
+internal fn unsigned_dot(row: [F64], weights: [F64]) -> F64 {
+  var total = 0.0
+  for i, value in row { total += value.abs() * weights[i] }
+  total
+}
