@@ -137,7 +137,7 @@ fn best_attempt(grid: Grid) -> Attempt? {
     latest = attempt(balanced, balance) else break
     if latest.is_sound(balanced) { return latest }
 
-    next = balance.refitted(balanced, latest.inverse)
+    next = latest.factors.balance.refitted(balanced, latest.inverse)
     if best is none or (best is some(known) and latest.error < known.error) { best = latest }
     balance = next else break
   }
