@@ -3,10 +3,20 @@
 
 import random
 
-fn unchecked_inverse(grid: Grid) -> Grid {
+fn first_attempt(grid: Grid) -> Attempt {
   balance = balancing.balance(grid) else panic("the grid isn't singular")
-  first = attempt(balance.apply(grid), balance) else panic("the grid isn't singular")
-  balance.undo_in_inverse(first.inverse)
+  attempt(balance.apply(grid), balance) else panic("the grid isn't singular")
+}
+
+fn unchecked_inverse(grid: Grid) -> Grid {
+  first = first_attempt(grid)
+  first.factors.balance.undo_in_inverse(first.inverse)
+}
+
+fn at_another_scale(base: Grid, edit rng: random.Rng) -> Grid {
+  rows = List.filled_by(base.height, _ => rng.below(200) - 100)
+  columns = List.filled_by(base.width, _ => rng.below(200) - 100)
+  Grid.filled_by(base.height, base.width, (i, j) => base.at(i, j).ldexp(rows[i] + columns[j]))
 }
 
 fn expect_inverts_at_any_scale(base: Grid, edit rng: random.Rng) {
@@ -49,4 +59,41 @@ test "a growing column is noticed at any scale" {
 
   var rng = random.new(1)
   for _ in 0..20 { expect_inverts_at_any_scale(base, edit rng) }
+}
+
+test "the same row replaces a pivot that has canceled, at any scale" {
+  // The first step leaves 0.002 at (1, 1), and the largest entry below that is row 2's.
+  rows = [
+    [1.0, 0.999, 0.0, 0.0],
+    [0.999, 1.0, 0.5, 0.02],
+    [0.0, 0.5, 1.0, 0.02],
+    [0.0, 0.02, 0.02, 1.0],
+  ]
+
+  var rng = random.new(each(1..=50))
+  grid = at_another_scale(Grid.filled_by(4, 4, (i, j) => rows[i][j]), edit rng)
+  expect first_attempt(grid).factors.row_order[1] == 2
+}
+
+test "an ordinary grid needs only one attempt" {
+  size = each(1, 2, 6, 40, 200)
+  var rng = random.new(each(1..=3))
+  grid = at_another_scale(Grid.filled_by(size, size, (_, _) => rng.float() - 0.5), edit rng)
+  first = first_attempt(grid)
+  expect first.is_sound(first.factors.balance.apply(grid))
+}
+
+test "a chain of nearly singular blocks is clear of rounding at the first attempt" {
+  // The estimate takes over 2, 4 and 8 rounds to clear these.
+  (size, bits) = each((24, 44), (24, 45), (16, 46))
+  var rng = random.new(each(1..=5))
+  chain = Grid.filled_by(size, size, (i, j) => if i == j and i % 2 == 1 {
+    1.0 + 1.0.ldexp(-bits)
+  } else if i / 2 == j / 2 or j == i + 1 {
+    1.0
+  } else {
+    0.0
+  })
+
+  expect first_attempt(at_another_scale(chain, edit rng)).error.is_finite()
 }

@@ -64,3 +64,15 @@ fn with_corner(grid: Grid, change: fn(F64) -> F64) -> Grid {
     grid.at(i, j)
   })
 }
+
+test "an entry isn't moved on the word of a residual that has underflowed" {
+  // The inverse's entry (1, 0) would be -1e-339, and the residual's (2, 0) would be near 1e-459.
+  wide = Grid {
+    height: 3,
+    width: 3,
+    values: [1e179, 0.0, 0.0, 1e-120, 1e40, 0.0, 0.0, 1e-119, 1e-254],
+  }
+
+  guess = Grid { ..wide, values: [1e-179, 0.0, 0.0, 0.0, 1e-40, 0.0, 1e-204, -1e95, 1e254] }
+  expect refine(wide, guess) == guess
+}
