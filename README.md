@@ -58,8 +58,9 @@ needs the whole diagonal to have one dimension, so a motion can be squared, but 
 and radians can't. An inverse is refused as `:singular` if rounding could be all that keeps the matrix
 from being singular, or if it can't be found accurately.
 
-A product or an inverse of 6x6 matrices takes a few microseconds, and of 1000x1000 ones under a second.
-The rare inverse that has to be mended (see below) can take ten times as long.
+A product, an inverse or a determinant of 6x6 matrices takes a few microseconds, and of 1000x1000 ones
+under a second. A singular matrix can take five times as long, and the rare inverse that has to be
+mended (see below) some tens of times.
 
 ## What's proved
 These are about dimensions, and not about the numbers. A program that adds the package gets the proofs
@@ -96,16 +97,23 @@ Everything else is proved for the calls that return or are refused, and not agai
 - Every square matrix has a determinant, whose dimension is the product of the diagonal's.
 
 ## What's checked on every call
-Each inverse is multiplied by its matrix before it's returned. If any entry is off by much more than
-rounding the matrix's own entries could cause, the inverse is mended or refused (src/refinement.stet).
-That check is tested, and not proved. It can't see what underflows, so it may miss errors where entries
-differ by some 300 powers of ten. A determinant has no such check, and nor do the products that a
-negative power takes after the inverse.
+These checks are tested, and not proved.
+- Each determinant's rounding error is estimated. If it's much more than rounding the matrix's own
+  entries could cause, the work is done again at a better scale, and the best of up to eight attempts
+  is used (src/elimination.stet). A determinant is never refused, so if `inverse` calls a matrix
+  singular, its determinant may be nothing but rounding.
+- Each inverse is found in the same way, and is multiplied by its matrix before it's returned. If any
+  entry is off by much more than rounding could cause, the inverse is mended or refused
+  (src/refinement.stet). That can't see what underflows, so where entries differ by some 300 powers of
+  ten, a tiny one may be wrong in every digit.
+
+The products that a negative power takes after the inverse have no check.
 
 ## What's only tested
 - All the numbers, and when a matrix counts as singular. They're compared with arithmetic by hand,
   Cramer's rule, textbook elimination and formulas, with rows and columns scaled by up to 10^60. The
-  tests include matrices whose entries grow during elimination, and a few that are 1000x1000.
+  tests include matrices whose entries grow during elimination, ones whose determinants' largest terms
+  cancel, and a few that are 1000x1000.
 - That a conflict's loop repeats no entry.
 - That a determinant's other terms have the same dimension as the diagonal's.
 - The derived units' definitions, comparing matrices with `==`, printing, and the details of refusals
