@@ -1,21 +1,10 @@
 # Notes
 
 ## Open questions about the spec
-- **What should fill a blank that the other entries don't decide?** A table with only its diagonal
-  given fits many patterns. A guess could hide the very mistake that the package is for, so such a
-  table is refused, and the refusal names an entry that needs a dimension.
-- **Is an angle a dimension?** SI says that a radian is a pure number, but the spec lists radians
-  beside meters. Here angle is a base dimension, so a bearing can't be added to a pure number.
-- **Is it the entry that's left blank, or only its dimension?** Both are accepted. A number with no
-  dimension keeps its value, and a wholly blank entry is zero.
-- **Must an inverse be right when its working outruns a float's range?** Today it may not be. The
-  inverse of `[[1e179, 1e-137, 1e-103], [1e-129, 1e40, 0], [0, 1e-119, 1e-254]]` has 2e-213 where 1e-213
-  is right. A 1100x1100 triangle with 1e100 on its diagonal and -1e100 below is refused as `:singular`,
-  though its inverse's entries are under 1e232. Numbers with a wider exponent would mend both, but
-  would be several times slower. A tracking filter comes nowhere near this range.
-- **Should a determinant be refused when it may be only rounding?** It's returned, since a singular
-  matrix has a determinant too, and nearly 0 is the answer that's expected. But then nothing tells the
-  caller that even its sign may be wrong, short of asking for the inverse.
+- **Should a fit be refused when very precise measurements magnify the rounding in their slopes?** Say
+  that two have deviations of 1e-20 and rows of slopes that differ only in the last place, while rougher
+  ones keep the columns well apart. The ticket refuses only columns that are nearly dependent, so the
+  fit is returned. It's right for the numbers as given, but it hangs on that last place.
 
 ## Rules that must always hold
 1. Exponents are exact. They never round or overflow, and two ways of writing one dimension are equal.
@@ -27,8 +16,15 @@
 5. A matrix times its inverse leaves a vector's dimensions unchanged.
 6. A matrix can be squared exactly when its dimensions permit it.
 7. I never get rounding noise in place of an inverse, or of an invertible matrix's determinant. A matrix
-   isn't called singular just because of the scale or the order of its rows and columns. (The open
-   questions above give the limits of this.)
+   isn't called singular just because of the scale or the order of its rows and columns.
+8. A factor, distance or fit is refused for its dimensions exactly when they make no sense. The slopes
+   times the fitted state have the measurements' dimensions, and a factor times its transpose has the
+   covariance's.
+9. I never get rounding noise in place of a factor, distance or fit, and none is refused just for the
+   scale or order of my measurements or unknowns.
+
+The owner has accepted two limits on rules 7 and 9. Numbers some 300 powers of ten apart may give wrong
+answers or refusals, and a determinant is never refused, even when it may be only rounding.
 
 ## Other rules that a user would notice
 - Only the ratios of rows to columns matter, so `row_dimensions` and `column_dimensions` are scaled to
@@ -46,3 +42,12 @@
 - `:singular` also covers a matrix whose inverse exists but can't be found accurately.
 - A fractional exponent's denominator has to be positive, so write `power(-1, 2)`. Any other panics.
 - There are eight base dimensions: the SI's seven, and angle. A count such as pixels is a pure number.
+- A covariance has to be square, have like dimensions at (i, j) and (j, i), be finite, have a positive
+  diagonal, be symmetric to a millionth, and be clearly positive definite. It's refused for the first of
+  those that fails, at the first entry by rows. The mean of (i, j) and (j, i) is what's used.
+- A distance or a fit checks its noise, then sizes, then dimensions, then that its numbers are finite.
+  Only then can a fit be undecided, and either be refused because its answer overflows.
+- A fit compares every measurement with its deviation before it compares any with the slopes. There,
+  measurement 0 sets the state's dimensions, and the first that disagrees with it is named.
+- A slope that isn't finite is named before a measurement that isn't.
+- An answer that's too small for a float becomes 0, and isn't refused.
