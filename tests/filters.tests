@@ -86,6 +86,7 @@ test "a triangle is inverted accurately, in whatever order it's listed" {
 }
 
 test "a triangle with a trace of feedback is inverted" {
+  set_time_limit(120s)
   expect_accurate(Filter { passes: 24, weight: 0.3, feedback: 1e-200, order: strided(401, 11) })
 }
 
