@@ -23,6 +23,7 @@ pub type RowCount = errors.RowCount
 pub type RowSize = errors.RowSize
 pub type Position = errors.Position
 pub type MatrixError = errors.MatrixError
+pub type EstimateError = errors.EstimateError
 pub type Entry = entries.Entry
 pub type Conflict = errors.Conflict
 pub type LoopEntry = errors.LoopEntry

@@ -87,3 +87,32 @@ pub MatrixError is Shown {
     }
   }
 }
+
+// Why a factor, a distance or a fit was refused. The cases are in the order they're checked in.
+pub type EstimateError =
+  // The first six are about a covariance.
+  | not_square(Shape)
+  // The entry at (i, j) has the first dimension, and the one at (j, i) has the second.
+  | asymmetric_dimensions(Position, Dimension, Dimension)
+  | covariance_not_finite(Position)
+  | diagonal_not_positive(Position)
+  // The numbers at (i, j) and (j, i) differ by more than a running filter drifts.
+  | asymmetric_numbers(Position)
+  // It isn't positive definite, or rounding could be all that makes it so.
+  | not_positive_definite
+
+pub EstimateError is Shown {
+  fn text(self) -> Text {
+    match self {
+      :not_square(shape) => "a covariance has to be square, and this one is {shape}"
+      :asymmetric_dimensions(at, here, there) =>
+        "the covariance's entry {at} is {here}, but {at.mirrored()} is {there}"
+      :covariance_not_finite(at) => "the covariance's entry {at} isn't finite"
+      :diagonal_not_positive(at) => "the covariance's entry {at} isn't positive"
+      :asymmetric_numbers(at) => "the covariance's entries {at} and {at.mirrored()} differ"
+      :not_positive_definite => "the covariance isn't positive definite, or is too nearly singular"
+    }
+  }
+}
+
+fn Position.mirrored(self) -> Position { Position { row: @column, column: @row } }

@@ -1,5 +1,7 @@
 // The numbers of a matrix, without its dimensions.
 
+import ./errors { Position }
+
 // The values are stored row by row.
 internal data Grid { height: Size, width: Size, values: List<F64> }
 
@@ -18,6 +20,12 @@ internal fn Grid.at(self, row: Size, column: Size) -> F64 { @values[row * @width
 internal fn Grid.row(self, row: Size) -> [F64] { @values[row * @width..(row + 1) * @width] }
 
 internal fn Grid.is_finite(self) -> Bool { @values.all(value => value.is_finite()) }
+
+// Finds the first NaN or infinity, by rows.
+internal fn Grid.find_not_finite(self) -> Position? {
+  index = try @values.find_where(value => not value.is_finite())
+  Position { row: index / @width, column: index % @width }
+}
 
 internal fn Grid.diagonal_sum(self) -> F64 {
   var total = 0.0

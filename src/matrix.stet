@@ -2,10 +2,12 @@
 // first, which refuses what makes no sense, and then does plain arithmetic on the grid.
 
 import unicode
+import ./cholesky { Factor }
+import ./statistics
 import ./dimension { Dimension }
 import ./elimination
 import ./entries { Entry, fits, is_rectangle, is_undetermined }
-import ./errors { MatrixError, RowCount, RowSize, Shape, TableError }
+import ./errors { EstimateError, MatrixError, RowCount, RowSize, Shape, TableError }
 import ./grid { Grid }
 import ./inference
 import ./loops { is_conflict, is_implied }
@@ -256,6 +258,17 @@ pub fn Matrix.determinant(self) -> Quantity fails MatrixError {
 
   dimension = @pattern.determinant()
   Quantity(elimination.determinant(@grid), dimension)
+}
+
+// The lower triangle that gives this covariance when it's multiplied by its own transpose. Row i
+// has the dimension of deviation i, so applying it to pure numbers turns them into noise.
+pub fn Matrix.factor(self) -> Matrix fails EstimateError {
+  rows = statistics.deviation_dimensions(@pattern)
+  factor = Factor.of_covariance(@grid)
+  Matrix {
+    pattern: Pattern(rows, List.filled(rows.size, Dimension.one())),
+    grid: Grid.filled_by(rows.size, rows.size, (row, column) => factor.at(row, column)),
+  }
 }
 
 // Writes a line for each row, with the columns lined up.

@@ -35,3 +35,16 @@ pub fn expect_identity(matrix: Matrix, tolerance: F64) {
     }
   }
 }
+
+// Each number is right to nine digits, and each 0 is exact.
+pub fn expect_digits(found: Matrix, expected: Matrix) {
+  for i, row in found.minus(expected).values() {
+    for j, error in row { expect error.abs() <= 1e-9 * expected.values()[i][j].abs() }
+  }
+}
+
+pub fn shuffled_order(edit rng: random.Rng, size: Size) -> List<Size> {
+  var order: List<Size> = List.filled_by(size, i => i)
+  rng.shuffle(edit order)
+  order
+}

@@ -1,0 +1,104 @@
+// Checks a covariance's numbers, and finds the triangle that gives it when it's multiplied by its
+// own transpose.
+
+import ./errors { EstimateError, Position }
+import ./grid { Grid }
+import ./wide { Wide, subtract_multiple }
+
+// A lower triangle. Each column starts at the diagonal.
+type Triangle = List<List<Wide>>
+
+// The factor's row i is the triangle's, times 2 to the power `shifts[i]`. That leaves each of the
+// triangle's rows with a length near 1, whatever the covariance's scale.
+internal type Factor { triangle: Triangle, shifts: List<Int> }
+
+internal fn Factor.of_covariance(covariance: Grid) -> Factor fails EstimateError {
+  require covariance.height == covariance.width
+
+  size = covariance.height
+  if covariance.find_not_finite() is some(at) { fail :covariance_not_finite(at) }
+  for i in 0..size {
+    if covariance.at(i, i) <= 0.0 { fail :diagonal_not_positive(Position { row: i, column: i }) }
+  }
+
+  shifts = List.filled_by(size, i => covariance.at(i, i).frexp().1.floor_div(2))
+  if find_asymmetry(covariance, shifts) is some(at) { fail :asymmetric_numbers(at) }
+
+  means = List.filled_by(size, j => List.filled_by(size - j, below => {
+    i = j + below
+    halving = -shifts[i] - shifts[j] - 1
+    Wide(covariance.at(i, j).ldexp(halving)).plus(Wide(covariance.at(j, i).ldexp(halving)))
+  }))
+
+  if decompose(less_rounding(means)) is none { fail :not_positive_definite }
+  triangle = decompose(means) else fail :not_positive_definite
+  Factor { triangle, shifts }
+}
+
+// The shifts keep the product of two variances from overflowing or underflowing.
+fn find_asymmetry(covariance: Grid, shifts: [Int]) -> Position? {
+  variances = List.filled_by(shifts.size, i => covariance.at(i, i).ldexp(-2 * shifts[i]))
+  for row in 0..shifts.size {
+    for column in row + 1..shifts.size {
+      difference = covariance.at(row, column) - covariance.at(column, row)
+      allowed = (variances[row] * variances[column]).sqrt() / 1e6
+      if difference.abs().ldexp(-shifts[row] - shifts[column]) > allowed {
+        return Position { row, column }
+      }
+    }
+  }
+
+  none
+}
+
+// How far each of a covariance's numbers may be from what was meant, as a share of its size.
+const rounding = 4.0 * F64.epsilon()
+
+// Takes from each variance the most that rounding in its row could have added. If what's left is
+// positive definite, so is every matrix within rounding of this one. Unlike a test of the pivots,
+// that doesn't depend on the order of the rows.
+fn less_rounding(take half: Triangle) -> Triangle {
+  deviations = half.map(column => column[0].high.sqrt())
+  var correlation_sums = List.filled(half.size, 1.0)
+  for j, column in half {
+    for i in j + 1..half.size {
+      correlation = column[i - j].high.abs() / (deviations[i] * deviations[j])
+      correlation_sums[i] += correlation
+      correlation_sums[j] += correlation
+    }
+  }
+
+  for j, sum in correlation_sums {
+    half[j][0] = half[j][0].minus(Wide(rounding * sum * half[j][0].high))
+  }
+
+  half
+}
+
+// Factors the symmetric matrix with this lower half. Returns none if it isn't positive definite.
+fn decompose(take half: Triangle) -> Triangle? {
+  for j in 0..half.size {
+    for k in 0..j {
+      half.edit_two(
+        j,
+        k,
+        (column, known) => subtract_multiple(edit column, known[j - k], known[j - k..]),
+      )
+    }
+
+    // This is written so that a NaN fails it too.
+    if not (half[j][0].high > 0.0) { return none }
+    root = half[j][0].sqrt()
+    for edit value in half[j] { value = value.per(root) }
+  }
+
+  half
+}
+
+internal fn Factor.at(self, row: Size, column: Size) -> F64 {
+  if row < column {
+    0.0
+  } else {
+    @triangle[column][row - column].shifted(@shifts[row]).rounded()
+  }
+}
