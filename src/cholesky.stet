@@ -3,7 +3,7 @@
 
 import ./errors { EstimateError, Position }
 import ./grid { Grid }
-import ./wide { Wide, subtract_multiple }
+import ./wide { Wide, dot, subtract_multiple }
 
 // A lower triangle. Each column starts at the diagonal.
 type Triangle = List<List<Wide>>
@@ -101,4 +101,29 @@ internal fn Factor.at(self, row: Size, column: Size) -> F64 {
   } else {
     @triangle[column][row - column].shifted(@shifts[row]).rounded()
   }
+}
+
+// Applies the triangle's inverse, which makes errors independent and of one size. The values have
+// to be shifted already.
+internal fn Factor.whiten(self, edit values: [Wide]) {
+  require values.size == @triangle.size
+
+  for j, column in @triangle {
+    known = values[j].per(column[0])
+    values[j] = known
+    subtract_multiple(edit values[j + 1..j + column.size], known, column[1..])
+  }
+}
+
+// As a sum of squares, this can't be negative.
+internal fn Factor.squared_distance(self, values: [F64]) -> F64 fails EstimateError {
+  if values.find_where(value => not value.is_finite()) is some(i) {
+    fail :measurement_not_finite(i)
+  }
+
+  var errors = List.filled_by(values.size, i => Wide(values[i].ldexp(-@shifts[i])))
+  @whiten(edit errors)
+  distance = dot(errors, errors).rounded()
+  if not distance.is_finite() { fail :overflow }
+  distance
 }

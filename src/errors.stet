@@ -100,6 +100,14 @@ pub type EstimateError =
   | asymmetric_numbers(Position)
   // It isn't positive definite, or rounding could be all that makes it so.
   | not_positive_definite
+  // The number of measurements isn't the noise's size. Here and below, the entries of a distance's
+  // vector count as measurements.
+  | wrong_measurement_count(RowCount)
+  // This measurement has the first dimension, and its deviation has the second.
+  | unlike_deviation(Size, Dimension, Dimension)
+  | measurement_not_finite(Size)
+  // The answer is too large for a float.
+  | overflow
 
 pub EstimateError is Shown {
   fn text(self) -> Text {
@@ -111,6 +119,11 @@ pub EstimateError is Shown {
       :diagonal_not_positive(at) => "the covariance's entry {at} isn't positive"
       :asymmetric_numbers(at) => "the covariance's entries {at} and {at.mirrored()} differ"
       :not_positive_definite => "the covariance isn't positive definite, or is too nearly singular"
+      :wrong_measurement_count(count) => "the noise is for {count.expected.with_noun("measurement", "measurements")}, not {count.found}"
+      :unlike_deviation(index, found, expected) =>
+        "measurement {index} is {found}, but its deviation is {expected}"
+      :measurement_not_finite(index) => "measurement {index} isn't finite"
+      :overflow => "the answer is too large for a float"
     }
   }
 }

@@ -271,6 +271,15 @@ pub fn Matrix.factor(self) -> Matrix fails EstimateError {
   }
 }
 
+// How far a vector is from zero under this covariance: its dot product with the inverse applied to
+// it. That's a pure number, and is known as the squared Mahalanobis distance.
+pub fn Matrix.squared_distance(self, input: Vector) -> F64 fails EstimateError {
+  deviations = statistics.deviation_dimensions(@pattern)
+  factor = Factor.of_covariance(@grid)
+  statistics.check_deviations(input.dimensions(), deviations)
+  factor.squared_distance(input.values())
+}
+
 // Writes a line for each row, with the columns lined up.
 pub Matrix is Shown {
   fn text(self) -> Text {

@@ -117,7 +117,7 @@ internal fn Pattern.check_like(self, other: Pattern) fails MatrixError {
   }
 }
 
-fn first_difference(left: [Dimension], right: [Dimension]) -> Size? {
+internal fn first_difference(left: [Dimension], right: [Dimension]) -> Size? {
   require left.size == right.size
   claim if result is some(i) {
     i < left.size and left[i].exact() != right[i].exact()

@@ -1,8 +1,8 @@
 // The rules for the dimensions in a factor, a distance and a fit.
 
 import ./dimension { Dimension }
-import ./errors { EstimateError, Position }
-import ./pattern { Pattern }
+import ./errors { EstimateError, Position, RowCount }
+import ./pattern { Pattern, first_difference }
 
 // The dimensions of a covariance's deviations. If the first row matches the first column, so does
 // every other.
@@ -16,4 +16,17 @@ internal fn deviation_dimensions(covariance: Pattern) -> List<Dimension> fails E
   }
 
   List.filled_by(covariance.rows.size, i => covariance.at(i, i).power(1, 2))
+}
+
+// Each measurement needs exactly its deviation's dimension. A common factor would leave a distance
+// with a dimension of its own.
+internal fn check_deviations(measurements: [Dimension], deviations: [Dimension])
+    fails EstimateError {
+  if measurements.size != deviations.size {
+    fail :wrong_measurement_count(RowCount { found: measurements.size, expected: deviations.size })
+  }
+
+  if first_difference(measurements, deviations) is some(i) {
+    fail :unlike_deviation(i, measurements[i], deviations[i])
+  }
 }

@@ -1,10 +1,10 @@
-// Tries a covariance's checks, and its factor.
+// Tries a covariance's checks, its factor, and distances under it.
 
-import dimensioned { EstimateError, Matrix, Position, Quantity, Shape, Vector }
+import dimensioned { EstimateError, Matrix, Position, Quantity, RowCount, Shape, Vector }
 import random
 import dimensioned/units { hertz, meter, one, radian, second }
 import ./by_hand { Sample, all_samples }
-import ./numbers { expect_digits, plain, shuffled_order, square }
+import ./numbers { expect_digits, plain, plain_vector, shuffled_order, square }
 
 const area = meter.power(2)
 
@@ -19,6 +19,10 @@ fn range_and_bearing() -> Matrix {
 
 fn expect_refused(covariance: Matrix, reason: EstimateError) {
   expect covariance.factor() fails EstimateError(found) and found == reason
+
+  // Everything else is wrong too, but the covariance is checked first.
+  wrong = Vector.of([Quantity(F64.nan(), radian); 5])
+  expect covariance.squared_distance(wrong) fails EstimateError(found) and found == reason
 }
 
 test "each row of a factor has its deviation's dimension" {
@@ -170,3 +174,52 @@ test "neither order nor scale decides whether a covariance is positive definite"
 
 expect "{EstimateError.asymmetric_dimensions(Position { row: 0, column: 1 }, second, hertz)}"
   == "the covariance's entry (0, 1) is s, but (1, 0) is 1/s"
+
+test "a distance is a pure number, and needs exactly the deviations' dimensions" {
+  offset = Vector.of([Quantity(4.0, meter), Quantity(-1.0, radian)])
+  expect range_and_bearing().squared_distance(offset) == 5.0
+  expect range_and_bearing().squared_distance(offset.scaled(Quantity(0.0, one))) == 0.0
+
+  rate = offset.scaled(Quantity(1.0, hertz))
+  expect range_and_bearing().squared_distance(rate) fails :unlike_deviation(0, found, meter)
+    and found == meter.per(second)
+}
+
+test "a vector is refused for its size, then its dimensions, and then its numbers" {
+  covariance = range_and_bearing()
+  unknown = Quantity(each(F64.nan(), -F64.infinity()), meter)
+  expect covariance.squared_distance(Vector.of([unknown; 3])) fails :wrong_measurement_count(
+    RowCount { found: 3, expected: 2 }
+  )
+  expect covariance.squared_distance(Vector.of([unknown; 2])) fails :unlike_deviation(
+    1,
+    meter,
+    radian,
+  )
+
+  bearing = Quantity(unknown.value, radian)
+  expect covariance.squared_distance(Vector.of([
+    Quantity(1e300, meter),
+    bearing,
+  ])) fails :measurement_not_finite(1)
+}
+
+test "a distance is refused only if it overflows itself" {
+  expect plain([[1e300]]).squared_distance(plain_vector([1e300])).is_near(1e300, 1e285)
+  expect plain([[1e-300]]).squared_distance(plain_vector([1e-300])).is_near(1e-300, 1e-315)
+  expect plain([[1.0]]).squared_distance(plain_vector([1.3e154])).is_near(1.69e308, 1e293)
+  expect plain([[1.0]]).squared_distance(plain_vector([1.4e154])) fails :overflow
+  expect plain([[1e-300]]).squared_distance(plain_vector([1e300])) fails :overflow
+}
+
+test "noise is as far away as the pure numbers that it was made from" {
+  size = each(1, 2, 3, 6, 10)
+  var rng = random.new(u64(size))
+  for _ in 0..100 {
+    covariance = mixtures(edit rng, size, 2 * size)
+    draws = plain_vector(List.filled_by(size, _ => rng.float() - 0.5))
+    expected = draws.dot(draws).value
+    found = covariance.squared_distance(covariance.factor().apply(draws))
+    expect found.is_near(expected, 1e-12 * expected)
+  }
+}

@@ -1,6 +1,6 @@
 // Matrices of pure numbers, for the tests of the floating-point work.
 
-import dimensioned { Matrix }
+import dimensioned { Matrix, Quantity, Vector }
 import random
 import dimensioned/units { one }
 
@@ -47,4 +47,8 @@ pub fn shuffled_order(edit rng: random.Rng, size: Size) -> List<Size> {
   var order: List<Size> = List.filled_by(size, i => i)
   rng.shuffle(edit order)
   order
+}
+
+pub fn plain_vector(values: [F64]) -> Vector {
+  Vector.of(values.map(value => Quantity(value, one)))
 }
