@@ -106,6 +106,9 @@ pub type EstimateError =
   // This measurement has the first dimension, and its deviation has the second.
   | unlike_deviation(Size, Dimension, Dimension)
   | measurement_not_finite(Size)
+  // There are fewer measurements than unknowns, or the slopes' columns are dependent, or rounding
+  // could be all that keeps them from it.
+  | undecided
   // The answer is too large for a float.
   | overflow
 
@@ -123,6 +126,7 @@ pub EstimateError is Shown {
       :unlike_deviation(index, found, expected) =>
         "measurement {index} is {found}, but its deviation is {expected}"
       :measurement_not_finite(index) => "measurement {index} isn't finite"
+      :undecided => "the measurements don't decide the state"
       :overflow => "the answer is too large for a float"
     }
   }

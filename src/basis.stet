@@ -1,0 +1,120 @@
+// Picks one row for each unknown, and rewrites the other rows in terms of those.
+//
+// Columns can be nearly parallel, as with timestamps, or be swamped by a few precise rows. Mixed so
+// that each is 1 in its own picked row, 0 in the other picked rows and never over 2, they're far
+// from parallel, and least squares on them is easy.
+
+import ./errors { EstimateError }
+import ./wide { Wide, subtract_multiple, wide_epsilon }
+
+// A sum of columns, each times its weight. Any columns beyond the weights are left out.
+internal data Mixture { weights: List<Wide>, values: List<Wide> }
+
+internal fn Mixture.subtract(edit self, factor: Wide, other: Mixture) {
+  subtract_multiple(edit @weights[..other.weights.size], factor, other.weights)
+  subtract_multiple(edit @values, factor, other.values)
+}
+
+internal fn Mixture.divide(edit self, divisor: Wide) {
+  for edit weight in @weights { weight = weight.per(divisor) }
+  for edit value in @values { value = value.per(divisor) }
+}
+
+// Mixture k is 1 in the row `rows[k]`, and the others are 0 there.
+internal data Basis { rows: List<Size>, mixtures: List<Mixture> }
+
+// Each change of a row doubles the picked rows' determinant, so only rounding could keep the
+// changes going. A few sweeps are usually enough.
+const most_sweeps = 64
+
+// Fails as `:undecided` if the columns are dependent, to the 30 or so digits that are kept.
+internal fn Basis.of(columns: [List<F64>]) -> Basis fails EstimateError {
+  var basis = Basis { rows: [], mixtures: [] }
+  for j in 0..columns.size {
+    mixture = basis.remainder_of(columns, j)
+    basis.add(mixture, largest_row(mixture.values))
+  }
+
+  // The last sweep changes no row, so each mixture is left as it was freshly worked out.
+  for _ in 0..most_sweeps {
+    var is_settled = true
+    for _ in 0..columns.size {
+      if basis.pick_oldest_again(columns) { is_settled = false }
+    }
+
+    if is_settled { return basis }
+  }
+
+  fail :undecided
+}
+
+// Returns true if the mixture's row was changed.
+fn Basis.pick_oldest_again(edit self, columns: [List<F64>]) -> Bool fails EstimateError {
+  (row, oldest) = (@rows.remove(0), @mixtures.remove(0))
+  mixture = @cleared(columns, oldest.weights)
+  largest = largest_row(mixture.values)
+  is_better = mixture.values[largest].high.abs() > 2.0 * mixture.values[row].high.abs()
+  @add(mixture, if is_better { largest } else { row })
+  is_better
+}
+
+fn largest_row(values: [Wide]) -> Size fails EstimateError {
+  row = values.find_max_by(value => value.high.abs()) else panic("a column has a row")
+  if values[row].high == 0.0 { fail :undecided }
+  row
+}
+
+fn Basis.add(edit self, take mixture: Mixture, row: Size) {
+  mixture.divide(mixture.values[row])
+  for edit other in @mixtures { other.subtract(other.values[row], mixture) }
+  @rows.push(row)
+  @mixtures.push(mixture)
+}
+
+// What's left of column j, once enough of the mixtures is taken away to make it 0 in their rows.
+internal fn Basis.remainder_of(self, columns: [List<F64>], j: Size) -> Mixture fails EstimateError {
+  alone = List.filled_by(columns.size, k => Wide(if k == j { 1.0 } else { 0.0 }))
+
+  // The first pass takes on the mixtures' own errors. The second takes away too little to do that.
+  @cleared(columns, @cleared(columns, alone).weights)
+}
+
+// Mixes the columns, and then takes away enough of each of the basis's mixtures to leave 0 in its
+// row.
+fn Basis.cleared(self, columns: [List<F64>], weights: [Wide]) -> Mixture fails EstimateError {
+  height = columns[0].size
+  var mixture = Mixture { weights: copy weights, values: List.filled(height, Wide(0.0)) }
+  var own_sizes = List.filled(height, 0.0)
+  for j, weight in weights {
+    add_column(edit mixture.values, edit own_sizes, weight, columns[j])
+  }
+
+  // These are what the values would be if none of their terms canceled.
+  var sizes = copy own_sizes
+  for k, other in @mixtures {
+    mixture.subtract(mixture.values[@rows[k]], other)
+    for i, value in other.values { sizes[i] += own_sizes[@rows[k]] * value.high.abs() }
+  }
+
+  if not sizes.all(size => size.is_finite()) { fail :overflow }
+
+  // A precise row that repeats what others say should cancel to 0. Any rounding that was left in it
+  // would count as a measurement, and could outweigh the real ones.
+  rounding = 4.0 * F64(weights.size) * wide_epsilon
+  for i, size in sizes {
+    if mixture.values[i].high.abs() <= rounding * size { mixture.values[i] = Wide(0.0) }
+  }
+
+  mixture
+}
+
+simd fn add_column(edit totals: [Wide], edit sizes: [F64], weight: Wide, column: [F64]) {
+  require totals.size == column.size, sizes.size == column.size
+
+  if weight.high == 0.0 { return }
+  for i, value in column {
+    term = weight.times(Wide(value))
+    totals[i] = totals[i].plus(term)
+    sizes[i] += term.high.abs()
+  }
+}
