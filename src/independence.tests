@@ -1,0 +1,32 @@
+fn is_clear(columns: [List<F64>]) -> Bool { are_clearly_independent(columns, Basis.of(columns)) }
+
+expect has_eigenvalues_under_one([[0.5, 1e100], [0.0, 0.5]])
+expect has_eigenvalues_under_one([[0.5, 1e100], [2.4e-101, 0.5]])
+expect not has_eigenvalues_under_one([[0.5, 1e100], [2.6e-101, 0.5]])
+expect not has_eigenvalues_under_one([[0.0, 0.0], [0.0, F64.nan()]])
+
+test "columns that differ only by rounding aren't clearly independent" {
+  expect not is_clear([[0.1, 0.2, 0.7], [0.3, 0.6, 2.1]])
+  expect not is_clear([[1.0, 1.0], [1.0, 1.0 + 8.0 * F64.epsilon()]])
+  expect is_clear([[1.0, 1.0], [1.0, 1.0 + 64.0 * F64.epsilon()]])
+}
+
+// No rounding makes a 0 out of a tiny number.
+expect is_clear([[1.0, 0.0], [1.0, 1e-100]])
+
+test "huge rows that are nearly parallel don't hide the small ones that aren't" {
+  huge = 1.0.ldexp(each(60, 200))
+  columns: List<List<F64>> = [
+    [huge, huge, 1.0, 0.0],
+    [huge, huge * (1.0 + F64.epsilon()), 0.0, 0.0],
+    [0.0, 0.0, 1.0, 1.0],
+  ]
+
+  expect not stays_invertible(columns, Basis.of(columns), F64.epsilon())
+  expect is_clear(columns)
+}
+
+test "weights that don't invert the rows prove nothing" {
+  basis = Basis.of([[1.0, 0.0], [0.0, 1.0]])
+  expect not stays_invertible([[1.0, 0.0], [0.0, 0.0]], basis, F64.epsilon())
+}
