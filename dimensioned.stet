@@ -17,6 +17,8 @@ pub type Quantity = quantity.Quantity
 pub type Unlike = quantity.Unlike
 pub type Vector = vector.Vector
 pub type Matrix = matrix.Matrix
+pub type Noise = matrix.Noise
+pub type Fit = matrix.Fit
 pub type Shape = errors.Shape
 pub type TableError = errors.TableError
 pub type RowCount = errors.RowCount

@@ -5,12 +5,24 @@ import ./errors { EstimateError, Position }
 import ./grid { Grid }
 import ./wide { Wide, dot, subtract_multiple }
 
-// A lower triangle. Each column starts at the diagonal.
+// A lower triangle. Each column starts at the diagonal, and may leave out zeros at its end.
 type Triangle = List<List<Wide>>
 
 // The factor's row i is the triangle's, times 2 to the power `shifts[i]`. That leaves each of the
 // triangle's rows with a length near 1, whatever the covariance's scale.
-internal type Factor { triangle: Triangle, shifts: List<Int> }
+internal type Factor { triangle: Triangle, internal readonly shifts: List<Int> }
+
+// The factor of independent errors. Their variances aren't worked out, since they might overflow.
+internal fn Factor.of_deviations(deviations: [F64]) -> Factor fails EstimateError {
+  if deviations.find_where(value => not (value > 0.0 and value.is_finite())) is some(i) {
+    fail :bad_deviation(i)
+  }
+
+  Factor {
+    triangle: deviations.map(value => [Wide(value.frexp().0)]),
+    shifts: deviations.map(value => value.frexp().1),
+  }
+}
 
 internal fn Factor.of_covariance(covariance: Grid) -> Factor fails EstimateError {
   require covariance.height == covariance.width
@@ -96,11 +108,8 @@ fn decompose(take half: Triangle) -> Triangle? {
 }
 
 internal fn Factor.at(self, row: Size, column: Size) -> F64 {
-  if row < column {
-    0.0
-  } else {
-    @triangle[column][row - column].shifted(@shifts[row]).rounded()
-  }
+  value = @triangle[column].get(row - column) else return 0.0
+  value.shifted(@shifts[row]).rounded()
 }
 
 // Applies the triangle's inverse, which makes errors independent and of one size. The values have
@@ -117,13 +126,16 @@ internal fn Factor.whiten(self, edit values: [Wide]) {
 
 // As a sum of squares, this can't be negative.
 internal fn Factor.squared_distance(self, values: [F64]) -> F64 fails EstimateError {
-  if values.find_where(value => not value.is_finite()) is some(i) {
-    fail :measurement_not_finite(i)
-  }
-
+  check_finite(values)
   var errors = List.filled_by(values.size, i => Wide(values[i].ldexp(-@shifts[i])))
   @whiten(edit errors)
   distance = dot(errors, errors).rounded()
   if not distance.is_finite() { fail :overflow }
   distance
+}
+
+internal fn check_finite(measurements: [F64]) fails EstimateError {
+  if measurements.find_where(value => not value.is_finite()) is some(i) {
+    fail :measurement_not_finite(i)
+  }
 }

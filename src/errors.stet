@@ -100,11 +100,19 @@ pub type EstimateError =
   | asymmetric_numbers(Position)
   // It isn't positive definite, or rounding could be all that makes it so.
   | not_positive_definite
+  // This standard deviation isn't positive and finite.
+  | bad_deviation(Size)
+  // The slopes don't have one row for each measurement.
+  | wrong_slope_count(RowCount)
   // The number of measurements isn't the noise's size. Here and below, the entries of a distance's
   // vector count as measurements.
   | wrong_measurement_count(RowCount)
   // This measurement has the first dimension, and its deviation has the second.
   | unlike_deviation(Size, Dimension, Dimension)
+  // This measurement has the first dimension, but its slopes give it the second, from the state
+  // that measurement 0 implies.
+  | unlike_slopes(Size, Dimension, Dimension)
+  | slope_not_finite(Position)
   | measurement_not_finite(Size)
   // There are fewer measurements than unknowns, or the slopes' columns are dependent, or rounding
   // could be all that keeps them from it.
@@ -122,9 +130,15 @@ pub EstimateError is Shown {
       :diagonal_not_positive(at) => "the covariance's entry {at} isn't positive"
       :asymmetric_numbers(at) => "the covariance's entries {at} and {at.mirrored()} differ"
       :not_positive_definite => "the covariance isn't positive definite, or is too nearly singular"
+      :bad_deviation(index) => "deviation {index} isn't positive and finite"
+      :wrong_slope_count(count) =>
+        "the slopes have {count.found.with_noun("row", "rows")}, and should have {count.expected}"
       :wrong_measurement_count(count) => "the noise is for {count.expected.with_noun("measurement", "measurements")}, not {count.found}"
       :unlike_deviation(index, found, expected) =>
         "measurement {index} is {found}, but its deviation is {expected}"
+      :unlike_slopes(index, found, expected) =>
+        "measurement {index} is {found}, but its slopes and measurement 0 make it {expected}"
+      :slope_not_finite(at) => "slope {at} isn't finite"
       :measurement_not_finite(index) => "measurement {index} isn't finite"
       :undecided => "the measurements don't decide the state"
       :overflow => "the answer is too large for a float"

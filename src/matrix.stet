@@ -10,6 +10,7 @@ import ./entries { Entry, fits, is_rectangle, is_undetermined }
 import ./errors { EstimateError, MatrixError, RowCount, RowSize, Shape, TableError }
 import ./grid { Grid }
 import ./inference
+import ./least_squares
 import ./loops { is_conflict, is_implied }
 import ./pattern { Pattern, can_multiply }
 import ./quantity { Quantity }
@@ -278,6 +279,33 @@ pub fn Matrix.squared_distance(self, input: Vector) -> F64 fails EstimateError {
   factor = Factor.of_covariance(@grid)
   statistics.check_deviations(input.dimensions(), deviations)
   factor.squared_distance(input.values())
+}
+
+// The errors in some measurements. If they're independent, their standard deviations are enough.
+pub type Noise = covariance(Matrix) | deviations(Vector)
+
+// `misfit` is the squared distance of the measurements from what `state` predicts, and `covariance`
+// is the state's.
+pub data Fit { state: Vector, misfit: F64, covariance: Matrix }
+
+// Finds the state that these slopes take nearest to the measurements, by the squared distance under
+// their noise. Row i has the slopes of measurement i, and column j those of unknown j.
+pub fn Matrix.fit(self, measurements: Vector, noise: Noise) -> Fit fails EstimateError {
+  (deviations, factor) = match noise {
+    :covariance(matrix) =>
+      (statistics.deviation_dimensions(matrix.pattern), Factor.of_covariance(matrix.grid))
+    :deviations(given) => (copy given.dimensions(), Factor.of_deviations(given.values()))
+  }
+
+  dimensions = statistics.state_dimensions(@pattern, measurements.dimensions(), deviations)
+  solution = least_squares.solve(@grid, measurements.values(), factor)
+  entries = List.filled_by(dimensions.size, j => Quantity(solution.state[j], dimensions[j]))
+  state = Vector.of(entries) catch _ { panic("the slopes have a column") }
+  Fit {
+    state,
+    misfit: solution.misfit,
+    covariance: Matrix { ..state.outer(state), grid: solution.covariance },
+  }
 }
 
 // Writes a line for each row, with the columns lined up.

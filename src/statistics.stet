@@ -30,3 +30,23 @@ internal fn check_deviations(measurements: [Dimension], deviations: [Dimension])
     fail :unlike_deviation(i, measurements[i], deviations[i])
   }
 }
+
+// The dimensions of the state that these slopes turn into these measurements.
+internal fn state_dimensions(
+  slopes: Pattern,
+  measurements: [Dimension],
+  deviations: [Dimension],
+) -> List<Dimension> fails EstimateError {
+  if slopes.rows.size != measurements.size {
+    fail :wrong_slope_count(RowCount { found: slopes.rows.size, expected: measurements.size })
+  }
+
+  check_deviations(measurements, deviations)
+  factor = measurements[0].per(slopes.rows[0])
+  predicted = slopes.rows.map(row => row.times(factor))
+  if first_difference(measurements, predicted) is some(i) {
+    fail :unlike_slopes(i, measurements[i], predicted[i])
+  }
+
+  slopes.columns.map(column => column.times(factor))
+}

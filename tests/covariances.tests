@@ -23,6 +23,8 @@ fn expect_refused(covariance: Matrix, reason: EstimateError) {
   // Everything else is wrong too, but the covariance is checked first.
   wrong = Vector.of([Quantity(F64.nan(), radian); 5])
   expect covariance.squared_distance(wrong) fails EstimateError(found) and found == reason
+  expect plain([[0.0]]).fit(wrong, :covariance(covariance)) fails EstimateError(found)
+    and found == reason
 }
 
 test "each row of a factor has its deviation's dimension" {

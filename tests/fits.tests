@@ -1,0 +1,144 @@
+// Tries fits whose answers are known, and each reason for refusing one.
+
+import dimensioned {
+  Dimension, EstimateError, Fit, Matrix, Noise, Position, Quantity, RowCount, Vector,
+}
+import dimensioned/units { meter, one, second }
+import ./numbers { expect_digits, plain, plain_vector }
+
+const speed = meter.per(second)
+
+fn vector_of(values: [F64], dimensions: [Dimension]) -> Vector {
+  Vector.of(List.filled_by(values.size, i => Quantity(values[i], dimensions[i])))
+}
+
+fn meters(values: [F64]) -> Vector { plain_vector(values).scaled(Quantity(1.0, meter)) }
+
+fn expect_fit(fit: Fit, state: Vector, misfit: F64, covariance: [List<F64>]) {
+  expect_digits(fit.state.as_column(), state.as_column())
+  expect fit.misfit.is_near(misfit, 1e-9 * misfit)
+  dimensions = state.dimensions()
+  expect_digits(
+    fit.covariance,
+    Matrix(dimensions, dimensions.map(each => each.inverse()), covariance),
+  )
+}
+
+// Two positions that are 2 seconds apart, and a speed.
+const sighted: List<Dimension> = [meter, meter, speed]
+
+fn slopes() -> Matrix {
+  Matrix(sighted, [meter, speed], [[1.0, 0.0], [1.0, 2.0], [0.0, 1.0]])
+}
+
+fn sightings() -> Vector { vector_of([0.0, 10.0, 2.0], sighted) }
+fn deviations() -> Vector { vector_of([1.0, 1.0, 1.0], sighted) }
+
+test "a position and a speed are fitted to sightings of both" {
+  noise: Noise = each(:deviations(deviations()), :covariance(Matrix.covariance(deviations())))
+  fit = slopes().fit(sightings(), noise)
+  expect_fit(fit, vector_of([1.0, 4.0], [meter, speed]), 6.0, [
+    [5.0 / 6.0, -1.0 / 3.0],
+    [-1.0 / 3.0, 1.0 / 3.0],
+  ])
+  expect slopes().apply(fit.state).dimensions() == sighted
+}
+
+test "one mistake in those sightings is named" {
+  in_meters: Noise = :deviations(meters([1.0, 1.0, 1.0]))
+  expect slopes().fit(sightings(), in_meters) fails :unlike_deviation(2, speed, meter)
+  expect slopes().fit(meters([0.0, 10.0, 2.0]), in_meters) fails :unlike_slopes(2, meter, speed)
+
+  last = each(0.0, -1.0, F64.nan(), F64.infinity())
+  expect slopes()
+    .fit(sightings(), :deviations(vector_of([1.0, 1.0, last], sighted))) fails :bad_deviation(2)
+
+  first = Matrix([meter], [meter, speed], [[1.0, 0.0]])
+  expect first.fit(meters([0.0]), :deviations(meters([1.0]))) fails :undecided
+}
+
+test "a fit is refused for its noise, then sizes, then dimensions, and then numbers" {
+  nan = F64.nan()
+  wide = Matrix([meter, speed], [one; 3], [[0.0, 0.0, nan], [nan, 0.0, 0.0]])
+  noise: Noise = :deviations(vector_of([1.0, 1.0], [meter, speed]))
+  expect wide.fit(meters([nan]), :deviations(meters([1.0, 0.0, 0.0]))) fails :bad_deviation(1)
+  expect wide.fit(
+    meters([nan]),
+    :deviations(deviations().scaled(Quantity(1.0, second))),
+  ) fails :wrong_slope_count(RowCount { found: 2, expected: 1 })
+  expect wide.fit(
+    meters([1.0, nan]),
+    :deviations(plain_vector([1.0])),
+  ) fails :wrong_measurement_count(RowCount { found: 2, expected: 1 })
+  expect wide.fit(meters([1.0, nan]), noise) fails :unlike_deviation(1, meter, speed)
+  expect wide.fit(meters([1.0, nan]), :deviations(meters([1.0, 1.0]))) fails :unlike_slopes(
+    1,
+    meter,
+    speed,
+  )
+
+  measurements = vector_of([1.0, nan], [meter, speed])
+  expect wide.fit(measurements, noise) fails :slope_not_finite(Position { row: 0, column: 2 })
+  expect Matrix
+    .filled_by([meter, speed], [one; 3], (_, _) => 0.0)
+    .fit(measurements, noise) fails :measurement_not_finite(1)
+}
+
+test "correlated noise is allowed for" {
+  noise = plain([[2.0, 1.0], [1.0, 4.0]]).scaled(Quantity(1.0, meter.power(2)))
+  fit = plain([[1.0], [1.0]]).fit(meters([10.0, 14.0]), :covariance(noise))
+  expect_fit(fit, meters([11.0]), 4.0, [[1.75]])
+}
+
+fn line_through(times: [F64]) -> Fit {
+  Matrix(List.filled(times.size, meter), [meter, speed], times.map(time => [1.0, time])).fit(
+    meters(List.filled_by(times.size, k => 5.0 * F64(k))),
+    :deviations(meters(List.filled(times.size, 1.0))),
+  )
+}
+
+test "a line is fitted through Unix timestamps, unless they're all the same" {
+  (middle, variance) = (1800000004.5, 2.0 / 165.0)
+  expect_fit(
+    line_through(List.filled_by(10, k => 1.8e9 + F64(k))),
+    vector_of([-9e9, 5.0], [meter, speed]),
+    0.0,
+    [[0.1 + middle * middle * variance, -middle * variance], [-middle * variance, variance]],
+  )
+  expect line_through([1.8e9; 10]) fails :undecided
+
+  // These differ in their last place or two.
+  expect line_through(List.filled_by(10, k => 1.8e9 + 1e-7 * F64(k))) fails :undecided
+}
+
+test "one measurement may be far more precise than the rest, wherever it comes" {
+  order = each([0, 1, 2], [0, 2, 1], [1, 0, 2], [1, 2, 0], [2, 0, 1], [2, 1, 0])
+  precise = each(1e-10, 1e-200)
+  rows: List<List<F64>> = [[1.0, 0.0], [0.0, 1.0], [1.0, 1.0]]
+  fit = plain(order.map(i => copy rows[i])).fit(
+    meters(order.map(i => [1.0, 1.0, 3.0][i])),
+    :deviations(meters(order.map(i => [1.0, 1.0, precise][i]))),
+  )
+  expect_fit(fit, meters([1.5, 1.5]), 0.5, [[0.5, -0.5], [-0.5, 0.5]])
+}
+
+fn mean_of(slope: F64, measurements: [F64], deviation: F64) -> Fit {
+  plain([[slope], [slope]])
+    .fit(plain_vector(measurements), :deviations(plain_vector([deviation; 2])))
+}
+
+test "a fit is refused if its state, its misfit or its covariance overflows" {
+  expect mean_of(1e-10, [1e300, 1e300], 1.0) fails :overflow
+  expect mean_of(1.0, [1e160, -1e160], 1.0) fails :overflow
+  expect mean_of(1.0, [1.0, 1.0], 1e160) fails :overflow
+}
+
+test "nothing overflows or underflows on the way to an ordinary fit" {
+  unit = each(5e-324, 1e-300, 1e300, 5e307)
+  expect_fit(mean_of(unit, [unit, 3.0 * unit], unit), plain_vector([2.0]), 2.0, [[0.5]])
+  expect_fit(mean_of(1.0, [1e308, 1e308], 1e-100), plain_vector([1e308]), 0.0, [[0.5e-200]])
+  expect_fit(mean_of(1.0, [0.0, 0.0], 1e154), plain_vector([0.0]), 0.0, [[0.5e308]])
+}
+
+expect "{EstimateError.unlike_slopes(2, meter, speed)}"
+  == "measurement 2 is m, but its slopes and measurement 0 make it m/s"
