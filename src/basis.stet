@@ -20,6 +20,18 @@ internal fn Mixture.divide(edit self, divisor: Wide) {
   for edit value in @values { value = value.per(divisor) }
 }
 
+// Returns how far the weights are from making this row's value, and the sum of their terms' sizes.
+internal fn Mixture.check_row(self, columns: [List<F64>], row: Size) -> (F64, F64) {
+  var miss = @values[row], size = 0.0
+  for j, weight in @weights {
+    term = weight.times(Wide(columns[j][row]))
+    miss = miss.minus(term)
+    size += term.high.abs()
+  }
+
+  (miss.high.abs(), size)
+}
+
 // Mixture k is 1 in the row `rows[k]`, and the others are 0 there.
 internal data Basis { rows: List<Size>, mixtures: List<Mixture> }
 
@@ -96,16 +108,35 @@ fn Basis.cleared(self, columns: [List<F64>], weights: [Wide]) -> Mixture fails E
     for i, value in other.values { sizes[i] += own_sizes[@rows[k]] * value.high.abs() }
   }
 
-  if not sizes.all(size => size.is_finite()) { fail :overflow }
-
   // A precise row that repeats what others say should cancel to 0. Any rounding that was left in it
   // would count as a measurement, and could outweigh the real ones.
-  rounding = 4.0 * F64(weights.size) * wide_epsilon
   for i, size in sizes {
-    if mixture.values[i].high.abs() <= rounding * size { mixture.values[i] = Wide(0.0) }
+    drop_if_under(edit mixture.values[i], rounding_in(weights) * size)
   }
 
   mixture
+}
+
+// Does the same for a finished mixture's weights, where rounding could swamp the variance of an
+// unknown that precise rows decide. It mustn't be done any earlier, since the weights' errors
+// cancel each other when the columns are mixed.
+internal fn Basis.tidy(self, columns: [List<F64>], edit mixture: Mixture) fails EstimateError {
+  var errors = List.filled(mixture.weights.size, 0.0)
+  for k, row in @rows {
+    (miss, size) = mixture.check_row(columns, row)
+    row_error = 2.0 * miss + rounding_in(mixture.weights) * size
+    for j, weight in @mixtures[k].weights { errors[j] += row_error * weight.high.abs() }
+  }
+
+  for j, error in errors { drop_if_under(edit mixture.weights[j], error) }
+}
+
+// The most that rounding changes a sum with these weights, as a share of its terms' sizes.
+fn rounding_in(weights: [Wide]) -> F64 { 4.0 * F64(weights.size) * wide_epsilon }
+
+fn drop_if_under(edit number: Wide, error: F64) fails EstimateError {
+  if not error.is_finite() { fail :overflow }
+  if number.high.abs() <= error { number = Wide(0.0) }
 }
 
 simd fn add_column(edit totals: [Wide], edit sizes: [F64], weight: Wide, column: [F64]) {

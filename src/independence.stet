@@ -3,7 +3,6 @@
 
 import ./basis { Basis }
 import ./grid { add_multiple }
-import ./wide { Wide }
 
 // Rows that were picked for their precision may be nearly parallel while others aren't, so rows are
 // picked again a few times. Each time can overcome a lead of some 15 powers of ten.
@@ -31,16 +30,10 @@ internal fn are_clearly_independent(columns: [List<F64>], basis: Basis) -> Bool 
 // product is invertible if the errors' largest eigenvalue is under 1, and no scaling or reordering
 // of rows or columns changes that eigenvalue.
 internal fn stays_invertible(columns: [List<F64>], basis: Basis, share: F64) -> Bool {
-  errors = List.filled_by(columns.size, k => {
-    slopes = columns.map(column => Wide(column[basis.rows[k]]))
-    List.filled_by(columns.size, n => {
-      weights = basis.mixtures[n].weights
-      miss = wide.dot(slopes, weights).minus(Wide(if k == n { 1.0 } else { 0.0 }))
-      var size = 0.0
-      for j, weight in weights { size += (slopes[j].high * weight.high).abs() }
-      miss.high.abs() + share * size
-    })
-  })
+  errors = basis.rows.map(row => basis.mixtures.map(mixture => {
+    (miss, size) = mixture.check_row(columns, row)
+    miss + share * size
+  }))
 
   has_eigenvalues_under_one(errors)
 }

@@ -33,9 +33,9 @@ internal fn solve(slopes: Grid, measurements: [F64], noise: Factor) -> Solution
   }
 
   basis = deciding_basis(columns[..unknowns])
-  remainder = basis.remainder_of(columns, unknowns)
-  mixtures = orthogonalized(basis.mixtures + [remainder], noise)
-  solution = read_solution(mixtures, shifts)
+  var mixtures = basis.mixtures + [basis.remainder_of(columns, unknowns)]
+  for edit mixture in mixtures { basis.tidy(columns, edit mixture) }
+  solution = read_solution(orthogonalized(mixtures, noise), shifts)
   if not (solution.state.all(value => value.is_finite())
       and solution.misfit.is_finite()
       and solution.covariance.is_finite()) {

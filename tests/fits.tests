@@ -142,3 +142,16 @@ test "nothing overflows or underflows on the way to an ordinary fit" {
 
 expect "{EstimateError.unlike_slopes(2, meter, speed)}"
   == "measurement 2 is m, but its slopes and measurement 0 make it m/s"
+
+test "an unknown that precise measurements decide between them has their variance" {
+  precise = each(1e-10, 1e-20, 1e-40, 1e-80)
+  (a, b) = (F64(each(1..=9)), F64(each(1..=9)))
+
+  // The second row minus 3 times the first measures the last unknown by itself.
+  fit = plain([[a, b, 1.0], [3.0 * a, 3.0 * b, 10.0], [1.0, -1.0, 2.0]])
+    .fit(plain_vector([1.0, 3.0, 5.0]), :deviations(plain_vector([precise, precise, 1.0])))
+
+  variance = precise * precise * 10.0 / 49.0
+  expect fit.covariance.values()[2][2].is_near(variance, 1e-9 * variance)
+  expect fit.state.values()[2].is_near(0.0, 1e-9 * precise)
+}
