@@ -20,11 +20,12 @@ internal fn Mixture.divide(edit self, divisor: Wide) {
   for edit value in @values { value = value.per(divisor) }
 }
 
-// Returns how far the weights are from making this row's value, and the sum of their terms' sizes.
-internal fn Mixture.check_row(self, columns: [List<F64>], row: Size) -> (F64, F64) {
+// Returns how far the weights are from making this row's value out of its numbers, and the sum of
+// their terms' sizes.
+internal fn Mixture.check_row(self, row: Size, numbers: [F64]) -> (F64, F64) {
   var miss = @values[row], size = 0.0
   for j, weight in @weights {
-    term = weight.times(Wide(columns[j][row]))
+    term = weight.times(Wide(numbers[j]))
     miss = miss.minus(term)
     size += term.high.abs()
   }
@@ -34,6 +35,11 @@ internal fn Mixture.check_row(self, columns: [List<F64>], row: Size) -> (F64, F6
 
 // Mixture k is 1 in the row `rows[k]`, and the others are 0 there.
 internal data Basis { rows: List<Size>, mixtures: List<Mixture> }
+
+// The numbers in each of the picked rows.
+internal fn Basis.picked_from(self, columns: [List<F64>]) -> List<List<F64>> {
+  @rows.map(row => columns.map(column => column[row]))
+}
 
 // Each change of a row doubles the picked rows' determinant, so only rounding could keep the
 // changes going. A few sweeps are usually enough.
@@ -120,10 +126,10 @@ fn Basis.cleared(self, columns: [List<F64>], weights: [Wide]) -> Mixture fails E
 // Does the same for a finished mixture's weights, where rounding could swamp the variance of an
 // unknown that precise rows decide. It mustn't be done any earlier, since the weights' errors
 // cancel each other when the columns are mixed.
-internal fn Basis.tidy(self, columns: [List<F64>], edit mixture: Mixture) fails EstimateError {
+internal fn Basis.tidy(self, picked: [List<F64>], edit mixture: Mixture) fails EstimateError {
   var errors = List.filled(mixture.weights.size, 0.0)
   for k, row in @rows {
-    (miss, size) = mixture.check_row(columns, row)
+    (miss, size) = mixture.check_row(row, picked[k])
     row_error = 2.0 * miss + rounding_in(mixture.weights) * size
     for j, weight in @mixtures[k].weights { errors[j] += row_error * weight.high.abs() }
   }

@@ -3,7 +3,7 @@
 
 import ./errors { EstimateError, Position }
 import ./grid { Grid }
-import ./wide { Wide, dot, subtract_multiple }
+import ./wide { Wide, dot, subtract_multiple, wide_epsilon }
 
 // A lower triangle. Each column starts at the diagonal, and may leave out zeros at its end.
 type Triangle = List<List<Wide>>
@@ -72,11 +72,14 @@ const rounding = 4.0 * F64.epsilon()
 fn less_rounding(take half: Triangle) -> Triangle {
   deviations = half.map(column => column[0].high.sqrt())
   var correlation_sums = List.filled(half.size, 1.0)
-  for j, column in half {
+  for j in 0..half.size {
     for i in j + 1..half.size {
-      correlation = column[i - j].high.abs() / (deviations[i] * deviations[j])
+      correlation = half[j][i - j].high.abs() / (deviations[i] * deviations[j])
       correlation_sums[i] += correlation
       correlation_sums[j] += correlation
+
+      // One this small can't matter here, and arithmetic that underflows is slow.
+      if correlation < wide_epsilon { half[j][i - j] = Wide(0.0) }
     }
   }
 

@@ -30,8 +30,9 @@ internal fn are_clearly_independent(columns: [List<F64>], basis: Basis) -> Bool 
 // product is invertible if the errors' largest eigenvalue is under 1, and no scaling or reordering
 // of rows or columns changes that eigenvalue.
 internal fn stays_invertible(columns: [List<F64>], basis: Basis, share: F64) -> Bool {
-  errors = basis.rows.map(row => basis.mixtures.map(mixture => {
-    (miss, size) = mixture.check_row(columns, row)
+  picked = basis.picked_from(columns)
+  errors = List.filled_by(picked.size, k => basis.mixtures.map(mixture => {
+    (miss, size) = mixture.check_row(basis.rows[k], picked[k])
     miss + share * size
   }))
 

@@ -34,7 +34,8 @@ internal fn solve(slopes: Grid, measurements: [F64], noise: Factor) -> Solution
 
   basis = deciding_basis(columns[..unknowns])
   var mixtures = basis.mixtures + [basis.remainder_of(columns, unknowns)]
-  for edit mixture in mixtures { basis.tidy(columns, edit mixture) }
+  picked = basis.picked_from(columns)
+  for edit mixture in mixtures { basis.tidy(picked, edit mixture) }
   solution = read_solution(orthogonalized(mixtures, noise), shifts)
   if not (solution.state.all(value => value.is_finite())
       and solution.misfit.is_finite()
