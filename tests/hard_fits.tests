@@ -1,0 +1,148 @@
+// Draws fits and distances that are awkward for floats, and compares them with exact fractions.
+
+import dimensioned { Fit, Matrix, Noise }
+import random
+import ./exact { ExactFit }
+import ./numbers { plain, plain_vector, scales, shuffled_order }
+
+type Slopes = dense | sparse | timestamps | powers
+
+fn whole_number(edit rng: random.Rng) -> F64 { F64(rng.below(19) - 9) }
+
+fn any_row(kind: Slopes, unknowns: Size, edit rng: random.Rng) -> List<F64> {
+  time = F64(rng.below(10))
+  List.filled_by(unknowns, j => match kind {
+    :dense => whole_number(edit rng)
+    :sparse => if rng.below(2) == 0 { 0.0 } else { whole_number(edit rng) }
+    :timestamps => [1.0, 1.8e9 + time].get(j) else whole_number(edit rng)
+    :powers => (1000.0 + time).powi(j)
+  })
+}
+
+data Problem { slopes: List<List<F64>>, measurements: List<F64>, deviations: List<F64> }
+
+// The first three measurements may be precise. The third's slopes are a mixture of the other two's,
+// and it disagrees with them by far more than its deviation.
+fn any_problem(kind: Slopes, precise: F64, edit rng: random.Rng) -> Problem {
+  unknowns = 1 + rng.below(4)
+  var slopes = List.filled_by(3 + rng.below(4), _ => any_row(kind, unknowns, edit rng))
+  (a, b) = (whole_number(edit rng), F64(rng.below(2)))
+  slopes[2] = List.filled_by(unknowns, j => a * slopes[0][j] + b * slopes[1][j])
+  Problem {
+    measurements: slopes.map(_ => 10.0 * rng.float()),
+
+    // These have few digits, so that their squares are exact.
+    deviations: List.filled_by(
+      slopes.size,
+      i => F64(1 + rng.below(9)) * if i < 3 { precise } else { 1.0 },
+    ),
+    slopes,
+  }
+}
+
+// A power of two rounds nothing, so the problem is as well posed as before.
+fn any_unit(edit rng: random.Rng) -> F64 { 1.0.ldexp(rng.below(201) - 100) }
+
+fn Problem.rearranged(self, edit rng: random.Rng) -> Problem {
+  rows = shuffled_order(edit rng, @slopes.size).map(i => (i, any_unit(edit rng)))
+  columns = shuffled_order(edit rng, @slopes[0].size).map(j => (j, any_unit(edit rng)))
+  Problem {
+    slopes: rows.map(((i, unit)) => columns.map(((j, other)) => @slopes[i][j] * unit * other)),
+    measurements: rows.map(((i, unit)) => @measurements[i] * unit),
+    deviations: rows.map(((i, unit)) => @deviations[i] * unit),
+  }
+}
+
+// A covariance whose condition number is some 10^12, apart from its deviations.
+fn correlated(deviations: [F64], edit rng: random.Rng) -> Matrix {
+  shared = deviations.map(_ => (whole_number(edit rng), F64(1 + rng.below(9))))
+  plain(List.filled_by(deviations.size, i => List.filled_by(deviations.size, j => {
+    own = if i == j { 1.0.ldexp(-33) } else { 0.0 }
+    (shared[i].0 * shared[j].0 + shared[i].1 * shared[j].1 + own) * (deviations[i] * deviations[j])
+  })))
+}
+
+fn expect_near(fit: Fit, expected: ExactFit) {
+  expect fit.misfit.is_near(expected.misfit, 1e-12 * expected.misfit)
+  expect fit.covariance == fit.covariance.transposed()
+
+  deviations = List.filled_by(expected.state.size, j => expected.covariance[j][j].sqrt())
+  for i, row in fit.covariance.values() {
+    value = expected.state[i]
+    expect fit.state.values()[i].is_near(value, 1e-12 * (value.abs() + deviations[i]))
+    for j, entry in row {
+      expect entry.is_near(expected.covariance[i][j], 1e-12 * deviations[i] * deviations[j])
+    }
+  }
+}
+
+test "a fit is right to twelve digits, at any scale and in any order" {
+  (kind, precise) = (each(Slopes.all), 1.0.ldexp(each(0, -34, -130)))
+  is_correlated = each(false, true)
+  var rng = random.new(each(1..=2))
+  for _ in 0..8 {
+    Problem { slopes, measurements, deviations } =
+      any_problem(kind, precise, edit rng).rearranged(edit rng)
+    covariance = if is_correlated {
+      correlated(deviations, edit rng)
+    } else {
+      Matrix.covariance(plain_vector(deviations))
+    }
+
+    noise: Noise = if is_correlated {
+      :covariance(covariance)
+    } else {
+      :deviations(plain_vector(deviations))
+    }
+
+    if exact.fit(slopes, measurements, covariance.values()) is some(expected) {
+      expect_near(plain(slopes).fit(plain_vector(measurements), noise), expected)
+    } else {
+      expect plain(slopes).fit(plain_vector(measurements), noise) fails :undecided
+    }
+  }
+}
+
+test "a distance under a nearly singular covariance is right to fifteen digits" {
+  var rng = random.new(each(1..=30))
+  deviations = List.filled_by(1 + rng.below(6), _ => any_unit(edit rng))
+  covariance = correlated(deviations, edit rng)
+  values = deviations.map(deviation => deviation * (rng.float() - 0.5))
+  expected = exact.squared_distance(covariance.values(), values)
+  expect covariance.squared_distance(plain_vector(values)).is_near(expected, 1e-15 * expected)
+}
+
+test "slopes with a column that was worked out from the others are refused, at any scale" {
+  unknowns = each(2, 3, 4, 6, 20)
+  var rng = random.new(u64(unknowns))
+  for _ in 0..600 / unknowns {
+    (zeros, height) = (rng.below(3), unknowns + rng.below(10))
+    mix = List.filled_by(unknowns - 1, _ => rng.float() - 0.5)
+    order = shuffled_order(edit rng, unknowns)
+    slopes = plain(List.filled_by(height, _ => {
+      row = mix.map(_ => if rng.below(3) < zeros { 0.0 } else { rng.float() - 0.5 })
+      whole = row + [plain_vector(row).dot(plain_vector(mix)).value]
+      order.map(j => whole[j])
+    }))
+
+    ones = plain_vector(List.filled(height, 1.0))
+    scaled = scales(edit rng, height).times(slopes).times(scales(edit rng, unknowns))
+    expect scaled.fit(ones, :deviations(ones)) fails :undecided
+  }
+}
+
+test "precise measurements whose slopes differ by rounding don't hide the others" {
+  slopes: List<List<F64>> = [[0.1, 0.7], [0.3, 2.1], [1.0, 0.0]]
+  deviations = plain_vector([1.0.ldexp(-70), 1.0.ldexp(-70), 1.0])
+  noise = Matrix.covariance(deviations).values()
+  expected = exact.fit(slopes, [1.0, 3.0, 2.0], noise) else panic("the columns are independent")
+  expect_near(plain(slopes).fit(plain_vector([1.0, 3.0, 2.0]), :deviations(deviations)), expected)
+}
+
+test "a fit that can't be found to nine digits is refused" {
+  // The first two rows are parallel to 24 digits, and outweigh the last by more than that.
+  slopes = plain([[1e12, 1e12 + 1.0], [1e12 - 1.0, 1e12], [1.0, 0.0]])
+  measurements = plain_vector([1.0, 1.0, 1.0])
+  expect slopes.fit(measurements, :deviations(plain_vector([1e-20, 1e-20, 1.0]))) fails :undecided
+  _ = slopes.fit(measurements, :deviations(plain_vector([1e-10, 1e-10, 1.0])))
+}
