@@ -148,3 +148,32 @@ pub proof fn times_next_whole(a: Fraction, n: Int) {
   plus_reduced(a.numerator * n, a.denominator, a)
   factor_cancels(a.numerator * (n + 1), a.denominator, a.denominator)
 }
+
+pub proof fn halves_add_up(a: Fraction) {
+  require a.is_reduced()
+  claim a.times(reduced(1, 2)).plus(a.times(reduced(1, 2))) == a
+
+  half = a.times(reduced(1, 2))
+  prove half.numerator * 2 * a.denominator == a.numerator * half.denominator
+  same_number(
+    2 * half.numerator * half.denominator,
+    half.denominator * half.denominator,
+    a.numerator,
+    a.denominator,
+  )
+}
+
+pub proof fn half_of_double(a: Fraction) {
+  require a.is_reduced()
+  claim a.plus(a).times(reduced(1, 2)) == a
+
+  double = a.plus(a)
+  half = reduced(1, 2)
+  prove double.numerator * a.denominator == 2 * a.numerator * double.denominator
+  same_number(
+    double.numerator * half.numerator,
+    double.denominator * half.denominator,
+    a.numerator,
+    a.denominator,
+  )
+}

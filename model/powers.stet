@@ -34,6 +34,8 @@ pub spec fn Powers.inverse(self) -> Powers { @power(fractions.whole(-1)) }
 
 pub spec fn Powers.per(self, other: Powers) -> Powers { @times(other.inverse()) }
 
+pub spec fn Powers.sqrt(self) -> Powers { @power(fractions.reduced(1, 2)) }
+
 pub proof fn commutes(a: Powers, b: Powers) { claim a.times(b) == b.times(a) }
 
 pub proof fn associates(a: Powers, b: Powers, c: Powers) {
@@ -66,6 +68,22 @@ pub proof fn next_power(a: Powers, n: Int) {
       == a.power(fractions.whole(n)).times(a).exponents[i]
   } by {
     fractions.times_next_whole(a.exponents[i], n)
+  }
+}
+
+pub proof fn square_of_root(a: Powers) {
+  claim a.sqrt().times(a.sqrt()) == a
+
+  prove every i in 0..base_count { a.sqrt().times(a.sqrt()).exponents[i] == a.exponents[i] } by {
+    fractions.halves_add_up(a.exponents[i])
+  }
+}
+
+pub proof fn root_of_square(a: Powers) {
+  claim a.times(a).sqrt() == a
+
+  prove every i in 0..base_count { a.times(a).sqrt().exponents[i] == a.exponents[i] } by {
+    fractions.half_of_double(a.exponents[i])
   }
 }
 
@@ -183,4 +201,34 @@ pub proof fn equal_ratios_cross(a: Powers, b: Powers, c: Powers, d: Powers) {
   ratios_chain(a, c, d)
   commutes(a.per(c), c.per(d))
   factors_cancel(a.per(b), a.per(c), b.per(d), one())
+}
+
+pub proof fn roots_multiply(a: Powers, b: Powers) {
+  claim a.sqrt().times(b.sqrt()) == a.times(b).sqrt()
+
+  (x, y) = (a.sqrt(), b.sqrt())
+  square_of_root(a)
+  square_of_root(b)
+  associates(x.times(y), x, y)
+  factors_swap(x, y, x)
+  associates(a, y, y)
+  root_of_square(x.times(y))
+}
+
+// Any two rows and columns of a pattern give the same product along both of their diagonals.
+pub proof fn divisors_swap(a: Powers, b: Powers, c: Powers, d: Powers) {
+  claim a.per(b).times(c.per(d)) == a.per(d).times(c.per(b))
+
+  ratios_regroup(a, b, c, d)
+  factor_moves_out(a, c.per(b), d)
+}
+
+// A slope is its row per its column, and it takes a multiple of the column to that of the row.
+pub proof fn unknown_fits(row: Powers, column: Powers, factor: Powers) {
+  claim row.per(column).times(column.times(factor)) == row.times(factor)
+  claim row.times(factor).per(row.per(column)) == column.times(factor)
+
+  associates(row.per(column), column, factor)
+  division_undoes(row, column)
+  ratio_is_kept(row.per(column), column.times(factor))
 }

@@ -14,6 +14,8 @@ internal type Factor { triangle: Triangle, internal readonly shifts: List<Int> }
 
 // The factor of independent errors. Their variances aren't worked out, since they might overflow.
 internal fn Factor.of_deviations(deviations: [F64]) -> Factor fails EstimateError {
+  claim if fails EstimateError(e) { e.fault() == :noise_numbers }
+
   if deviations.find_where(value => not (value > 0.0 and value.is_finite())) is some(i) {
     fail :bad_deviation(i)
   }
@@ -26,6 +28,7 @@ internal fn Factor.of_deviations(deviations: [F64]) -> Factor fails EstimateErro
 
 internal fn Factor.of_covariance(covariance: Grid) -> Factor fails EstimateError {
   require covariance.height == covariance.width
+  claim if fails EstimateError(e) { e.fault() == :noise_numbers }
 
   size = covariance.height
   if covariance.find_not_finite() is some(at) { fail :covariance_not_finite(at) }
@@ -129,6 +132,8 @@ internal fn Factor.whiten(self, edit values: [Wide]) {
 
 // As a sum of squares, this can't be negative.
 internal fn Factor.squared_distance(self, values: [F64]) -> F64 fails EstimateError {
+  claim if fails EstimateError(e) { e.fault() == :other_numbers }
+
   check_finite(values)
   var errors = List.filled_by(values.size, i => Wide(values[i].ldexp(-@shifts[i])))
   @whiten(edit errors)

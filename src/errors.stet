@@ -120,6 +120,20 @@ pub type EstimateError =
   // The answer is too large for a float.
   | overflow
 
+// Claims use this to say which refusals a call can end in.
+internal type Fault = sizes_or_dimensions | noise_numbers | other_numbers
+
+internal spec fn EstimateError.fault(self) -> Fault {
+  match self {
+    :not_square(_) | :wrong_slope_count(_) | :wrong_measurement_count(_) => :sizes_or_dimensions
+    :asymmetric_dimensions(_, _, _) => :sizes_or_dimensions
+    :unlike_deviation(_, _, _) | :unlike_slopes(_, _, _) => :sizes_or_dimensions
+    :covariance_not_finite(_) | :diagonal_not_positive(_) | :asymmetric_numbers(_) => :noise_numbers
+    :not_positive_definite | :bad_deviation(_) => :noise_numbers
+    :slope_not_finite(_) | :measurement_not_finite(_) | :undecided | :overflow => :other_numbers
+  }
+}
+
 pub EstimateError is Shown {
   fn text(self) -> Text {
     match self {

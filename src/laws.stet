@@ -3,8 +3,8 @@
 import ../model/fractions
 import ../model/powers
 import ./dimension { Dimension }
-import ./errors { MatrixError }
-import ./matrix { Matrix }
+import ./errors { EstimateError, MatrixError }
+import ./matrix { Matrix, Noise }
 import ./pattern { Pattern, can_multiply, term }
 import ./vector { Vector }
 
@@ -45,6 +45,55 @@ pub fn inverse_times(matrix: Matrix, input: Vector) -> Vector fails MatrixError 
     product.pattern, matrix.pattern.columns, input.column.pattern, output.column.pattern,
   )
   output
+}
+
+// A factor times its transpose has the covariance's dimensions, and that product is never refused.
+pub fn factor_times_transpose(covariance: Matrix) -> Matrix fails EstimateError | MatrixError {
+  claim if succeeds { result.pattern.is_like(covariance.pattern) }
+  claim never fails MatrixError(_)
+
+  factor = covariance.factor()
+  transpose = factor.transposed()
+  spec size = covariance.pattern.rows.size
+  prove every i in 0..size {
+    every j in 0..size {
+      every k in 0..size {
+        term(factor.pattern, transpose.pattern, i, k, j) == covariance.pattern.entry(i, j)
+      }
+    }
+  } by {
+    deviations_multiply(covariance.pattern, i, j)
+  }
+
+  factor.times(transpose)
+}
+
+proof fn deviations_multiply(covariance: Pattern, i: Int, j: Int) {
+  require covariance.is_square(), 0 <= i < covariance.rows.size, 0 <= j < covariance.rows.size
+  require covariance.entry(i, j) == covariance.entry(j, i)
+  claim covariance.entry(i, i).sqrt().times(covariance.entry(j, j).sqrt()) == covariance.entry(i, j)
+
+  (rows, columns) = (covariance.rows, covariance.columns)
+  powers.roots_multiply(covariance.entry(i, i), covariance.entry(j, j))
+  powers.divisors_swap(rows[i].exact(), columns[i].exact(), rows[j].exact(), columns[j].exact())
+  powers.root_of_square(covariance.entry(i, j))
+}
+
+// The slopes times the fitted state have the measurements' dimensions, and that product is never
+// refused.
+pub fn slopes_times_state(slopes: Matrix, measurements: Vector, noise: Noise) -> Vector
+    fails EstimateError | MatrixError {
+  claim if succeeds { result.column.pattern.is_like(measurements.column.pattern) }
+  claim never fails MatrixError(_)
+
+  state = slopes.fit(measurements, noise).state
+  prove every i in 0..measurements.size() {
+    every k in 0..state.size() {
+      term(slopes.pattern, state.column.pattern, i, k, 0) == measurements.entry(i)
+    }
+  }
+
+  slopes.apply(state)
 }
 
 pub proof fn like_vectors_read_alike(a: Vector, b: Vector) {

@@ -12,6 +12,7 @@ internal data Solution { state: List<F64>, misfit: F64, covariance: Grid }
 internal fn solve(slopes: Grid, measurements: [F64], noise: Factor) -> Solution
     fails EstimateError {
   require slopes.height == measurements.size
+  claim if fails EstimateError(e) { e.fault() == :other_numbers }
 
   if slopes.find_not_finite() is some(at) { fail :slope_not_finite(at) }
   cholesky.check_finite(measurements)

@@ -2,8 +2,9 @@
 // first, which refuses what makes no sense, and then does plain arithmetic on the grid.
 
 import unicode
+import ../model/powers
 import ./cholesky { Factor }
-import ./statistics
+import ./statistics { are_alike, are_deviations_of, is_state_for, is_symmetric, slopes_agree }
 import ./dimension { Dimension }
 import ./elimination
 import ./entries { Entry, fits, is_rectangle, is_undetermined }
@@ -264,7 +265,25 @@ pub fn Matrix.determinant(self) -> Quantity fails MatrixError {
 // The lower triangle that gives this covariance when it's multiplied by its own transpose. Row i
 // has the dimension of deviation i, so applying it to pure numbers turns them into noise.
 pub fn Matrix.factor(self) -> Matrix fails EstimateError {
+  claim if fails EstimateError(e) {
+    e.fault() == if is_symmetric(@pattern) { :noise_numbers } else { :sizes_or_dimensions }
+  }
+
+  claim if succeeds {
+    is_symmetric(@pattern) and result.pattern.has_size(@pattern.rows.size, @pattern.rows.size)
+  }
+
+  claim if succeeds {
+    every i in 0..@pattern.rows.size {
+      every j in 0..@pattern.rows.size { result.pattern.entry(i, j) == @pattern.entry(i, i).sqrt() }
+    }
+  }
+
   rows = statistics.deviation_dimensions(@pattern)
+  prove every row in rows { row.exact().per(powers.one()) == row.exact() } by {
+    powers.dividing_by_one(row.exact())
+  }
+
   factor = Factor.of_covariance(@grid)
   Matrix {
     pattern: Pattern(rows, List.filled(rows.size, Dimension.one())),
@@ -275,6 +294,13 @@ pub fn Matrix.factor(self) -> Matrix fails EstimateError {
 // How far a vector is from zero under this covariance: its dot product with the inverse applied to
 // it. That's a pure number, and is known as the squared Mahalanobis distance.
 pub fn Matrix.squared_distance(self, input: Vector) -> F64 fails EstimateError {
+  spec makes_sense = are_deviations_of(input.dimensions(), @pattern)
+
+  claim if succeeds { makes_sense }
+  claim if fails EstimateError(e) and e.fault() != :noise_numbers {
+    (e.fault() == :sizes_or_dimensions) == not makes_sense
+  }
+
   deviations = statistics.deviation_dimensions(@pattern)
   factor = Factor.of_covariance(@grid)
   statistics.check_deviations(input.dimensions(), deviations)
@@ -284,6 +310,13 @@ pub fn Matrix.squared_distance(self, input: Vector) -> F64 fails EstimateError {
 // The errors in some measurements. If they're independent, their standard deviations are enough.
 pub type Noise = covariance(Matrix) | deviations(Vector)
 
+spec fn Noise.suits(self, measurements: [Dimension]) -> Bool {
+  match self {
+    :covariance(matrix) => are_deviations_of(measurements, matrix.pattern)
+    :deviations(given) => are_alike(measurements, given.dimensions())
+  }
+}
+
 // `misfit` is the squared distance of the measurements from what `state` predicts, and `covariance`
 // is the state's.
 pub data Fit { state: Vector, misfit: F64, covariance: Matrix }
@@ -291,6 +324,21 @@ pub data Fit { state: Vector, misfit: F64, covariance: Matrix }
 // Finds the state that these slopes take nearest to the measurements, by the squared distance under
 // their noise. Row i has the slopes of measurement i, and column j those of unknown j.
 pub fn Matrix.fit(self, measurements: Vector, noise: Noise) -> Fit fails EstimateError {
+  spec measured = measurements.dimensions()
+  spec makes_sense = noise.suits(measured) and slopes_agree(@pattern, measured)
+
+  claim if succeeds {
+    makes_sense and is_state_for(result.state.dimensions(), @pattern, measured)
+  }
+
+  claim if succeeds {
+    is_outer_product(result.covariance.pattern, result.state, result.state)
+  }
+
+  claim if fails EstimateError(e) and e.fault() != :noise_numbers {
+    (e.fault() == :sizes_or_dimensions) == not makes_sense
+  }
+
   (deviations, factor) = match noise {
     :covariance(matrix) =>
       (statistics.deviation_dimensions(matrix.pattern), Factor.of_covariance(matrix.grid))
