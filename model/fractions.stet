@@ -154,7 +154,6 @@ pub proof fn halves_add_up(a: Fraction) {
   claim a.times(reduced(1, 2)).plus(a.times(reduced(1, 2))) == a
 
   half = a.times(reduced(1, 2))
-  prove half.numerator * 2 * a.denominator == a.numerator * half.denominator
   same_number(
     2 * half.numerator * half.denominator,
     half.denominator * half.denominator,

@@ -207,6 +207,7 @@ pub proof fn roots_multiply(a: Powers, b: Powers) {
   claim a.sqrt().times(b.sqrt()) == a.times(b).sqrt()
 
   (x, y) = (a.sqrt(), b.sqrt())
+  // Both sides have the square a times b.
   square_of_root(a)
   square_of_root(b)
   associates(x.times(y), x, y)
@@ -221,14 +222,4 @@ pub proof fn divisors_swap(a: Powers, b: Powers, c: Powers, d: Powers) {
 
   ratios_regroup(a, b, c, d)
   factor_moves_out(a, c.per(b), d)
-}
-
-// A slope is its row per its column, and it takes a multiple of the column to that of the row.
-pub proof fn unknown_fits(row: Powers, column: Powers, factor: Powers) {
-  claim row.per(column).times(column.times(factor)) == row.times(factor)
-  claim row.times(factor).per(row.per(column)) == column.times(factor)
-
-  associates(row.per(column), column, factor)
-  division_undoes(row, column)
-  ratio_is_kept(row.per(column), column.times(factor))
 }

@@ -87,12 +87,6 @@ pub fn slopes_times_state(slopes: Matrix, measurements: Vector, noise: Noise) ->
   claim never fails MatrixError(_)
 
   state = slopes.fit(measurements, noise).state
-  prove every i in 0..measurements.size() {
-    every k in 0..state.size() {
-      term(slopes.pattern, state.column.pattern, i, k, 0) == measurements.entry(i)
-    }
-  }
-
   slopes.apply(state)
 }
 

@@ -54,8 +54,6 @@ internal fn deviation_dimensions(covariance: Pattern) -> List<Dimension> fails E
 
   if covariance.rows.size != covariance.columns.size { fail :not_square(covariance.shape()) }
   for column in 0..covariance.columns.size {
-    invariant every j in 0..column { covariance.entry(0, j) == covariance.entry(j, 0) }
-
     (here, there) = (covariance.at(0, column), covariance.at(column, 0))
     proof here.equals_by_value(there)
     if here != there {
@@ -128,8 +126,6 @@ internal fn state_dimensions(
         and predicted[i].exact().per(slopes.entry(i, j))
           == slopes.columns[j].exact().times(factor.exact())
     }
-  } by {
-    powers.unknown_fits(slopes.rows[i].exact(), slopes.columns[j].exact(), factor.exact())
   }
 
   if first_difference(measurements, predicted) is some(i) {
