@@ -207,6 +207,7 @@ pub proof fn roots_multiply(a: Powers, b: Powers) {
   claim a.sqrt().times(b.sqrt()) == a.times(b).sqrt()
 
   (x, y) = (a.sqrt(), b.sqrt())
+
   // Both sides have the square a times b.
   square_of_root(a)
   square_of_root(b)

@@ -47,11 +47,7 @@ const most_sweeps = 64
 
 // Fails as `:undecided` if the columns are dependent, to the 30 or so digits that are kept.
 internal fn Basis.of(columns: [List<F64>]) -> Basis fails EstimateError {
-  var basis = Basis { rows: [], mixtures: [] }
-  for j in 0..columns.size {
-    mixture = basis.remainder_of(columns, j)
-    basis.add(mixture, largest_row(mixture.values))
-  }
+  var basis = first_basis(columns)
 
   // The last sweep changes no row, so each mixture is left as it was freshly worked out.
   for _ in 0..most_sweeps {
@@ -60,10 +56,39 @@ internal fn Basis.of(columns: [List<F64>]) -> Basis fails EstimateError {
       if basis.pick_oldest_again(columns) { is_settled = false }
     }
 
-    if is_settled { return basis }
+    if is_settled and basis.is_accurate(columns) { return basis }
   }
 
   fail :undecided
+}
+
+// Takes the largest value that's left each time, which is known as complete pivoting. If the
+// columns were taken in order, a later one could double at every step.
+fn first_basis(columns: [List<F64>]) -> Basis fails EstimateError {
+  var basis = Basis { rows: [], mixtures: [] }
+  var pending = List.filled_by(columns.size, j => column_alone(columns, j))
+  while pending.find_max_by(mixture => largest_size(mixture.values)) is some(next) {
+    mixture = basis.cleared(columns, pending.remove(next).weights)
+    row = largest_row(mixture.values)
+    basis.add(mixture, row)
+    newest = basis.mixtures[basis.mixtures.size - 1]
+    for edit other in pending { other.subtract(other.values[row], newest) }
+  }
+
+  basis
+}
+
+fn column_alone(columns: [List<F64>], j: Size) -> Mixture {
+  Mixture {
+    weights: List.filled_by(columns.size, k => Wide(if k == j { 1.0 } else { 0.0 })),
+    values: columns[j].map(value => Wide(value)),
+  }
+}
+
+fn largest_size(numbers: [Wide]) -> F64 {
+  var largest = 0.0
+  for number in numbers { largest = max(largest, number.high.abs()) }
+  largest
 }
 
 // Returns true if the mixture's row was changed.
@@ -91,10 +116,8 @@ fn Basis.add(edit self, take mixture: Mixture, row: Size) {
 
 // What's left of column j, once enough of the mixtures is taken away to make it 0 in their rows.
 internal fn Basis.remainder_of(self, columns: [List<F64>], j: Size) -> Mixture fails EstimateError {
-  alone = List.filled_by(columns.size, k => Wide(if k == j { 1.0 } else { 0.0 }))
-
   // The first pass takes on the mixtures' own errors. The second takes away too little to do that.
-  @cleared(columns, @cleared(columns, alone).weights)
+  @cleared(columns, @cleared(columns, column_alone(columns, j).weights).weights)
 }
 
 // Mixes the columns, and then takes away enough of each of the basis's mixtures to leave 0 in its
@@ -127,14 +150,53 @@ fn Basis.cleared(self, columns: [List<F64>], weights: [Wide]) -> Mixture fails E
 // unknown that precise rows decide. It mustn't be done any earlier, since the weights' errors
 // cancel each other when the columns are mixed.
 internal fn Basis.tidy(self, picked: [List<F64>], edit mixture: Mixture) fails EstimateError {
-  var errors = List.filled(mixture.weights.size, 0.0)
+  for j, error in @weight_errors(picked, mixture) {
+    drop_if_under(edit mixture.weights[j], 2.0 * error.measured + error.unavoidable)
+  }
+}
+
+// How far a weight may be off, going by what its mixture misses the picked rows by, and how far
+// rounding alone could put it.
+data WeightError { measured: F64 = 0.0, unavoidable: F64 = 0.0 }
+
+fn Basis.weight_errors(self, picked: [List<F64>], mixture: Mixture) -> List<WeightError> {
+  var errors = List.filled(mixture.weights.size, WeightError {})
   for k, row in @rows {
     (miss, size) = mixture.check_row(row, picked[k])
-    row_error = 2.0 * miss + rounding_in(mixture.weights) * size
-    for j, weight in @mixtures[k].weights { errors[j] += row_error * weight.high.abs() }
+    rounding = rounding_in(mixture.weights) * size
+    for j, weight in @mixtures[k].weights {
+      errors[j].measured += miss * weight.high.abs()
+      errors[j].unavoidable += rounding * weight.high.abs()
+    }
   }
 
-  for j, error in errors { drop_if_under(edit mixture.weights[j], error) }
+  errors
+}
+
+// Whether every weight is as near as rounding allows, or its error is nothing beside its unknown's
+// other weights. If the first rows were poor, changing them cancels most of the weights' digits,
+// and each sweep brings some back.
+fn Basis.is_accurate(self, columns: [List<F64>]) -> Bool {
+  (picked, uncertainties) = (@picked_from(columns), @uncertainties())
+  for mixture in @mixtures {
+    for j, error in @weight_errors(picked, mixture) {
+      if not (error.measured <= error.unavoidable + wide_epsilon * uncertainties[j]) {
+        return false
+      }
+    }
+  }
+
+  true
+}
+
+// How far each unknown could move if each picked row's measurement moved by 1.
+internal fn Basis.uncertainties(self) -> List<F64> {
+  var totals = List.filled(@rows.size, 0.0)
+  for mixture in @mixtures {
+    for j, weight in mixture.weights { totals[j] += weight.high.abs() }
+  }
+
+  totals
 }
 
 // The most that rounding changes a sum with these weights, as a share of its terms' sizes.

@@ -4,10 +4,10 @@ fn rounded(numbers: [Wide]) -> List<F64> { numbers.map(number => number.rounded(
 
 test "a line through timestamps is rewritten in terms of its ends" {
   basis = Basis.of([List.filled(5, 1.0), List.filled_by(5, k => 1.8e9 + F64(k))])
-  expect basis.rows == [0, 4]
-  expect rounded(basis.mixtures[0].values) == [1.0, 0.75, 0.5, 0.25, 0.0]
-  expect rounded(basis.mixtures[1].values) == [0.0, 0.25, 0.5, 0.75, 1.0]
-  expect rounded(basis.mixtures[1].weights) == [-4.5e8, 0.25]
+  expect basis.rows == [4, 0]
+  expect rounded(basis.mixtures[1].values) == [1.0, 0.75, 0.5, 0.25, 0.0]
+  expect rounded(basis.mixtures[0].values) == [0.0, 0.25, 0.5, 0.75, 1.0]
+  expect rounded(basis.mixtures[0].weights) == [-4.5e8, 0.25]
 }
 
 test "a huge row that repeats another leaves nothing behind" {
@@ -20,7 +20,19 @@ test "a huge row that repeats another leaves nothing behind" {
 expect Basis.of([[3.0, 6.0, 21.0], [1.0, 2.0, 7.0]]) fails :undecided
 expect Basis.of([[1.0, 2.0], [0.0, 0.0]]) fails :undecided
 expect Basis.of([[1.0], [2.0]]) fails :undecided
-expect Basis.of([[1e-200, 0.0], [1.0, 1e-200]]) fails :overflow
+expect Basis.of([[1.0, 0.0], [1.0, 1e-310]]) fails :overflow
+
+// This is past a float's range: the second pivot would be 1e-400.
+expect Basis.of([[1e-200, 0.0], [1.0, 1e-200]]) fails :undecided
+
+test "a basis whose weights have lost digits isn't accurate until they're worked out again" {
+  columns: List<List<F64>> = [[3.0, 1.0, 2.0], [1.0, 7.0, 1.0]]
+  var basis = Basis.of(columns)
+  expect basis.is_accurate(columns)
+  basis.mixtures[0].weights[1].low += 1e-25
+  expect not basis.is_accurate(columns)
+  expect not basis.pick_oldest_again(columns) and basis.is_accurate(columns)
+}
 
 test "rows are picked again if the first choice leaves large values" {
   // The first 30 rows are picked first, and make the last one's values grow to 2^28.

@@ -57,15 +57,16 @@ fn has_eigenvalues_under_one(take rows: List<List<F64>>) -> Bool {
   true
 }
 
-// Scales each row by a power of two, so that its terms add up to about 1 when each unknown is as
-// large as the basis leaves it uncertain. Then a row that cancels less is picked, precise or not.
+// Scales by powers of two, so that each unknown's uncertainty is about 1, and each row's sizes add
+// up to about 1. Then a row that cancels less is picked, precise or not.
 fn with_even_rows(columns: [List<F64>], basis: Basis) -> List<List<F64>> {
+  uncertainties = basis.uncertainties()
   var sizes = List.filled(columns[0].size, 0.0)
   for j, column in columns {
-    var uncertainty = 0.0
-    for mixture in basis.mixtures { uncertainty += mixture.weights[j].high.abs() }
-    for i, value in column { sizes[i] += value.abs() * uncertainty }
+    for i, value in column { sizes[i] += value.abs() * uncertainties[j] }
   }
 
-  columns.map(column => List.filled_by(sizes.size, i => column[i].ldexp(-sizes[i].frexp().1)))
+  List.filled_by(columns.size, j => List.filled_by(sizes.size, i => {
+    columns[j][i].ldexp(uncertainties[j].frexp().1 - sizes[i].frexp().1)
+  }))
 }

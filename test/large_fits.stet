@@ -71,7 +71,37 @@ fn try_sightings(count: Size) {
   check_near("the misfit", fit.misfit, F64(count))
 }
 
+// These slopes are well conditioned, but if their rows and columns are eliminated in order, the
+// last row or column nearly doubles at every step.
+fn try_growth(count: Size, unknowns: Size) {
+  slopes = Matrix.filled_by(
+    List.filled(count, one),
+    List.filled(unknowns, one),
+    (i, j) => if i == j {
+      1.0
+    } else if j == count - 1 {
+      0.75
+    } else if i > j {
+      -F64(57 + i * j % 5) / 64.0
+    } else {
+      0.0
+    },
+  )
+
+  state = meters(unknowns, j => F64(1 + j % 7))
+  fit = slopes.fit(slopes.apply(state), :deviations(meters(count, _ => 1.0)))
+  expected = state.values()
+  for j, value in fit.state.values() { check_near("unknown {j}", value, expected[j]) }
+  for i, row in slopes.transposed().times(slopes).times(fit.covariance).values() {
+    for j, value in row {
+      if not value.is_near(if i == j { 1.0 } else { 0.0 }, 1e-10) { panic("the covariance is off") }
+    }
+  }
+}
+
 fn main() {
   try_walk(1000)
   try_sightings(100_000)
+  try_growth(400, 400)
+  try_growth(301, 300)
 }
