@@ -50,4 +50,5 @@ answers or refusals, and a determinant is never refused, even when it may be onl
 - A fit compares every measurement with its deviation before it compares any with the slopes. There,
   measurement 0 sets the state's dimensions, and the first that disagrees with it is named.
 - A slope that isn't finite is named before a measurement that isn't.
+- `:undecided` also covers a state that's decided, but can't be found to nine digits.
 - An answer that's too small for a float becomes 0, and isn't refused.

@@ -2,7 +2,8 @@
 
 Vectors and matrices whose entries have different physical dimensions. Each row and column has a
 dimension, and each entry has the ratio of the two. Sums, products, inverses, determinants and powers
-carry the dimensions along, and fail when they make no sense, as a misplaced transpose often does.
+carry the dimensions along, and fail when they make no sense, as a misplaced transpose often does. It also
+fits a state to noisy measurements.
 
 Add the package to your program with `stet add DIR local/dimensioned`, where DIR is this folder.
 
@@ -35,13 +36,73 @@ fn main() {
 demo/main.stet is a whole tracking filter. Build it with `stet build demo/main.stet -o tmp/demo`, and
 run `tmp/demo`.
 
+## Fitting a state to measurements
+```stet
+import local/dimensioned { Matrix, Quantity, Vector }
+import local/dimensioned/units { meter, one, second }
+
+fn main() {
+  // Two positions, 2 seconds apart, and a speed. The state is the first position and the speed.
+  speed = meter.per(second)
+  measurements = Vector.of([Quantity(0.0, meter), Quantity(10.0, meter), Quantity(2.0, speed)])
+  deviations = Vector.of([Quantity(1.0, meter), Quantity(1.0, meter), Quantity(1.0, speed)])
+  slopes = Matrix.from_table([
+    [:given(1.0, one), :given(0.0, second)],
+    [:given(1.0, one), :given(2.0, second)],
+    [:blank, :given(1.0, one)],
+  ])
+
+  // If the errors are correlated, pass :covariance(matrix) instead.
+  fit = slopes.fit(measurements, :deviations(deviations))
+  Console.print("{fit.state}, with a misfit of {fit.misfit}")  // [1 m, 4 m/s], with a misfit of 6
+
+  // How far is another state from that one?
+  other = Vector.of([Quantity(2.0, meter), Quantity(5.0, speed)])
+  Console.print(fit.covariance.squared_distance(other.minus(fit.state)).to_fixed(2))  // 11.00
+
+  // The factor turns independent pure numbers, with deviations of 1, into noise.
+  noise = fit.covariance.factor().apply(Vector.of([Quantity(0.3, one), Quantity(-1.2, one)]))
+  Console.print("{noise.dimensions()}")  // [m, m/s]
+}
+```
+
+A distance and a misfit are pure numbers, so they're plain F64s. All three operations fail with an
+`EstimateError`, which has a case for each reason, and names the entry or measurement at fault
+(src/errors.stet). A covariance may be a millionth away from symmetric, as a running filter's is.
+
+### How accurate they are
+The work is done in 32 digits, and rounded at the end.
+- **A factor or a distance** is right to about 15 digits. Each entry of a factor has that many beside
+  its row's deviation. A covariance is refused as `:not_positive_definite` if changing its numbers by
+  a part in 10^15 might make it so. For two entries, that's a correlation within 2e-15 of 1 or -1.
+- **A fit** normally has 12 digits or more, even if some measurements are 10^10 times as precise as the
+  rest, and repeat or contradict each other. An unknown that's near 0 has them beside its deviation,
+  and an entry of the covariance beside its two deviations. Digits are lost from the state and the misfit
+  once a measurement, or a slope times an unknown, is over some 10^18 of that measurement's deviations.
+- **A state is `:undecided`** if changing the slopes by a part in 10^15 for each unknown might make their
+  columns dependent. A line through Unix timestamps needs them to span some 20 microseconds. Very near
+  this limit or the covariance's, a change of scale or order can tip the result.
+- **Precisions further apart than 10^10** nearly always work too. But a fit may also be refused as
+  `:undecided` if it can't be found to nine digits, as when the most precise measurements have slopes
+  that are parallel to 22 digits, and not exactly.
+- **Your own rounding isn't undone.** The answers are for the numbers as given, so near those limits
+  they can hang on the last digits. A fitted covariance is rounded too, and may be refused as a
+  covariance, as it is for a line through ten Unix timestamps. Count time from the first sighting to
+  avoid that.
+- **Numbers some 300 powers of ten apart** may give a wrong answer or refusal. That counts slopes and
+  measurements after they're divided by their deviations, and the answer's own numbers.
+
+A 1000x1000 factor takes 0.5 to 1 s, and a fit of 6 unknowns to 100,000 measurements with deviations
+0.1 s, on a processor with AVX2. Each distance, and each fit under a covariance, factors it again. A fit's
+time grows with the square of its unknowns, and 1000 of them take half a minute or more.
+
 ## What it has
 | Type | Make one with | Then use |
 |-|-|-|
 | `Dimension` | `meter`, `second`, `radian` and the others in units.stet | `times`, `per`, `inverse`, `power(2)`, `power(1, 2)`, `exponent(:time)` |
 | `Quantity` | `Quantity(3.0, meter)` | `plus`, `minus`, `times`, `per`, `sqrt`, `value_in(meter)` |
 | `Vector` | `Vector.of(quantities)` | `plus`, `minus`, `scaled`, `dot`, `outer`, `get`, `size`, `entries`, `dimensions`, `values`, `as_column` |
-| `Matrix` | `Matrix.from_table(entries)`, `Matrix(rows, columns, numbers)`, `filled_by`, `identity`, `covariance` | `plus`, `minus`, `scaled`, `times`, `apply`, `transposed`, `inverse`, `determinant`, `power`, `get`, `shape`, `row_dimensions`, `column_dimensions`, `values` |
+| `Matrix` | `Matrix.from_table(entries)`, `Matrix(rows, columns, numbers)`, `filled_by`, `identity`, `covariance` | `plus`, `minus`, `scaled`, `times`, `apply`, `transposed`, `inverse`, `determinant`, `power`, `factor`, `squared_distance`, `fit`, `get`, `shape`, `row_dimensions`, `column_dimensions`, `values` |
 
 Numbers are F64s in SI units, and nothing is converted. Rows and columns count from 0. All four types
 can be printed and compared with `==`.
@@ -53,7 +114,7 @@ An entry of a table is `:given(number, dimension)`, `:number(number)` to leave i
 - `:undetermined` names a blank that the other entries don't decide, as in a table with only its
   diagonal. Give that entry a dimension, or use a constructor that takes the rows and columns.
 
-An operation can fail with a `MatrixError`, which says which dimensions or sizes clashed. A power
+The arithmetic can fail with a `MatrixError`, which says which dimensions or sizes clashed. A power
 needs the whole diagonal to have one dimension, so a motion can be squared, but a covariance of meters
 and radians can't. An inverse is refused as `:singular` if rounding could be all that keeps the matrix
 from being singular, or if it can't be found accurately.
@@ -95,6 +156,12 @@ Everything else is proved for the calls that return or are refused, and not agai
   sense. The power has the dimensions of the repeated product. The power 1 of a square matrix is that
   matrix, and the power -1 has its inverse's dimensions.
 - Every square matrix has a determinant, whose dimension is the product of the diagonal's.
+- A factor, a distance or a fit is refused for its sizes or dimensions only if they make no sense. If
+  they make none, it's always refused, either for that or for its noise's numbers, which come first.
+- Each row of a factor has its deviation's dimension, and a factor times its transpose has the
+  covariance's dimensions. The slopes times a fitted state have the measurements' dimensions. Neither
+  product is ever refused. Each entry of a state's covariance has the product of two unknowns'
+  dimensions. That says nothing of a factor or a fit that's refused for its numbers.
 
 ## What's checked on every call
 These checks are tested, and not proved.
@@ -106,6 +173,11 @@ These checks are tested, and not proved.
   entry is off by much more than rounding could cause, the inverse is mended or refused
   (src/refinement.stet). That can't see what underflows, so where entries differ by some 300 powers of
   ten, a tiny one may be wrong in every digit.
+- A covariance is factored once with its diagonal lowered by the most that rounding could have added,
+  and is refused if that fails (src/cholesky.stet).
+- A fit picks one row of slopes for each unknown, and checks its inverse of those rows against them
+  (src/basis.stet). It's refused unless it finds rows that no rounding could make dependent
+  (src/independence.stet). The finished state isn't checked again.
 
 The products that a negative power takes after the inverse have no check.
 
@@ -114,6 +186,10 @@ The products that a negative power takes after the inverse have no check.
   Cramer's rule, textbook elimination and formulas, with rows and columns scaled by up to 10^60. The
   tests include matrices whose entries grow during elimination, ones whose determinants' largest terms
   cancel, and a few that are 1000x1000.
+- The numbers of a factor, a distance and a fit, and when they're refused for their numbers. Distances
+  and fits are compared with exact fractions, in shuffled orders and at scales of up to 10^30, with
+  precisions up to 10^39 apart. The order of the checks, and the entry that each names, are only tested
+  too.
 - That a conflict's loop repeats no entry.
 - That a determinant's other terms have the same dimension as the diagonal's.
 - The derived units' definitions, comparing matrices with `==`, printing, and the details of refusals

@@ -1,6 +1,6 @@
 #!/bin/sh
 # Adds the package to a new program, as a user would. The program has to get all of the package's
-# source, so that its proofs come too, and has to run README.md's example.
+# source, so that its proofs come too, and has to run README.md's examples.
 set -eu
 
 package=$PWD
@@ -18,11 +18,18 @@ for file in $(cd "$package" && ls *.stet src/*.stet model/*.stet); do
   fi
 done
 
-sed -n '/^```stet$/,/^```$/p' "$package/README.md" | grep -v '^```' > src/main.stet
-stet run > "$work/printed"
+for example in 1 2; do
+  awk -v wanted="$example" '/^```/ { inside = /stet/ && ++seen == wanted; next } inside' \
+    "$package/README.md" > src/main.stet
+  stet run >> "$work/printed"
+done
+
 diff - "$work/printed" <<'END'
 [40 m, 3 m/s]
 [4 m, 3 m/s]
 1 m^4/s^2
 entry (0, 0) of the product would add m^2 (term 0) to m^2/s^2 (term 1)
+[1 m, 4 m/s], with a misfit of 6
+11.00
+[m, m/s]
 END

@@ -225,3 +225,10 @@ test "noise is as far away as the pure numbers that it was made from" {
     expect found.is_near(expected, 1e-12 * expected)
   }
 }
+
+test "a correlation may be 2e-15 from 1 or -1, and not much nearer" {
+  sign = each(1.0, -1.0)
+  (far, near) = (sign * (1.0 - 2e-15), sign * (1.0 - 1.5e-15))
+  _ = plain([[1.0, far], [far, 1.0]]).factor()
+  expect_refused(plain([[1.0, near], [near, 1.0]]), :not_positive_definite)
+}

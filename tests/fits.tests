@@ -155,3 +155,12 @@ test "an unknown that precise measurements decide between them has their varianc
   expect fit.covariance.values()[2][2].is_near(variance, 1e-9 * variance)
   expect fit.state.values()[2].is_near(0.0, 1e-9 * precise)
 }
+
+test "the limits that README.md gives for a line through timestamps hold" {
+  _ = line_through([1.8e9, 1.8e9 + 2e-5])
+  expect line_through([1.8e9, 1.8e9 + 1e-5]) fails :undecided
+
+  expect line_through(List.filled_by(10, k => 1.8e9 + F64(k))).covariance
+    .factor() fails :not_positive_definite
+  _ = line_through(List.filled_by(10, k => F64(k))).covariance.factor()
+}
