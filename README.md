@@ -2,8 +2,8 @@
 
 Vectors and matrices whose entries have different physical dimensions. Each row and column has a
 dimension, and each entry has the ratio of the two. Sums, products, inverses, determinants and powers
-carry the dimensions along, and fail when they make no sense, as a misplaced transpose often does. It also
-fits a state to noisy measurements.
+carry the dimensions along, and fail when they make no sense, as a misplaced transpose often does. It
+also fits a state to noisy measurements.
 
 Add the package to your program with `stet add DIR local/dimensioned`, where DIR is this folder.
 
@@ -93,8 +93,8 @@ The work is done in 32 digits, and rounded at the end.
   measurements after they're divided by their deviations, and the answer's own numbers.
 
 A 1000x1000 factor takes 0.5 to 1 s, and a fit of 6 unknowns to 100,000 measurements with deviations
-0.1 s, on a processor with AVX2. Each distance, and each fit under a covariance, factors it again. A fit's
-time grows with the square of its unknowns, and 1000 of them take half a minute or more.
+0.1 s, on a processor with AVX2. Each distance, and each fit under a covariance, factors it again. A
+fit's time grows with the square of its unknowns, and 1000 of them take half a minute or more.
 
 ## What it has
 | Type | Make one with | Then use |
