@@ -1,10 +1,9 @@
 # Notes
 
 ## Open questions about the spec
-- **Should a fit be refused when very precise measurements magnify the rounding in their slopes?** Say
-  that two have deviations of 1e-20 and rows of slopes that differ only in the last place, while rougher
-  ones keep the columns well apart. The ticket refuses only columns that are nearly dependent, so the
-  fit is returned. It's right for the numbers as given, but it hangs on that last place.
+- **What should a join do when the sizes fit, but the dimensions don't?** The ticket only refuses sizes.
+  But `[[1, 2 s]]` above `[[3, 4 m]]` fits no pattern, so no matrix has those entries. Rules 3 and 10
+  leave one choice, and it's refused with a loop, as that table would be if it were written out.
 
 ## Rules that must always hold
 1. Exponents are exact. They never round or overflow, and two ways of writing one dimension are equal.
@@ -22,6 +21,7 @@
    covariance's.
 9. I never get rounding noise in place of a factor, distance or fit, and none is refused just for the
    scale or order of my measurements or unknowns.
+10. Joining never loses, changes or reorders an entry, in its number or its dimension.
 
 The owner has accepted two limits on rules 7 and 9. Numbers some 300 powers of ten apart may give wrong
 answers or refusals, and a determinant is never refused, even when it may be only rounding.
@@ -52,3 +52,8 @@ answers or refusals, and a determinant is never refused, even when it may be onl
 - A slope that isn't finite is named before a measurement that isn't.
 - `:undecided` also covers a state that's decided, but can't be found to nine digits.
 - An answer that's too small for a float becomes 0, and isn't refused.
+- A fit is returned even if very precise measurements have slopes that differ only by rounding, so long
+  as other measurements keep the columns apart. It's right for the numbers as given.
+- A join checks sizes before dimensions. Its conflict is the one that `from_table` would give for the
+  joined table with every dimension written out, so positions count from the first matrix's corner.
+- A blank that `from_table` filled in keeps its dimension in a join, and may be part of a conflict.
