@@ -25,6 +25,7 @@ pub type RowCount = errors.RowCount
 pub type RowSize = errors.RowSize
 pub type Position = errors.Position
 pub type MatrixError = errors.MatrixError
+pub type JoinError = errors.JoinError
 pub type EstimateError = errors.EstimateError
 pub type Entry = entries.Entry
 pub type Conflict = errors.Conflict

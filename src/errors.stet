@@ -88,6 +88,21 @@ pub MatrixError is Shown {
   }
 }
 
+// Why two matrices couldn't be joined.
+pub type JoinError =
+  | different_widths(Shape, Shape)
+  // No pattern fits the entries of both. The loop's positions are those in the joined table.
+  | conflict(Conflict)
+
+pub JoinError is Shown {
+  fn text(self) -> Text {
+    match self {
+      :different_widths(top, bottom) => "a {top} matrix can't go above a {bottom} one"
+      :conflict(conflict) => "{conflict}"
+    }
+  }
+}
+
 // Why a factor, a distance or a fit was refused. The cases are in the order they're checked in.
 pub type EstimateError =
   // The first six are about a covariance.

@@ -37,6 +37,12 @@ internal fn Grid.transposed(self) -> Grid {
   Grid.filled_by(@width, @height, (row, column) => @at(column, row))
 }
 
+internal fn Grid.above(self, bottom: Grid) -> Grid {
+  require @width == bottom.width
+
+  Grid { height: @height + bottom.height, width: @width, values: @values + bottom.values }
+}
+
 internal fn Grid.map(self, change: fn(F64) -> F64) -> Grid {
   Grid { height: @height, width: @width, values: @values.map(change) }
 }

@@ -8,9 +8,10 @@ import ./statistics { are_alike, are_deviations_of, is_state_for, is_symmetric, 
 import ./dimension { Dimension }
 import ./elimination
 import ./entries { Entry, fits, is_rectangle, is_undetermined }
-import ./errors { EstimateError, MatrixError, RowCount, RowSize, Shape, TableError }
+import ./errors { EstimateError, JoinError, MatrixError, RowCount, RowSize, Shape, TableError }
 import ./grid { Grid }
 import ./inference
+import ./joins
 import ./least_squares
 import ./loops { is_conflict, is_implied }
 import ./pattern { Pattern, can_multiply }
@@ -164,6 +165,11 @@ pub fn Matrix.transposed(self) -> Matrix {
   claim result.pattern.is_transpose_of(@pattern)
 
   Matrix { pattern: @pattern.transposed(), grid: @grid.transposed() }
+}
+
+// This matrix's rows, and then the other's. It's refused if no pattern fits the entries of both.
+pub fn Matrix.above(self, bottom: Matrix) -> Matrix fails JoinError {
+  Matrix { pattern: joins.above(@pattern, bottom.pattern), grid: @grid.above(bottom.grid) }
 }
 
 pub fn Matrix.plus(self, other: Matrix) -> Matrix fails MatrixError {

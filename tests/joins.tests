@@ -1,0 +1,68 @@
+// Compares joins with the tables that would be written out by hand.
+
+import dimensioned { Entry, JoinError, Matrix, Shape }
+import dimensioned/units { meter, one, second }
+import ./by_hand { Table, agrees, all_samples }
+import ./numbers { plain }
+
+// Numbers that arithmetic wouldn't leave alone, or that `==` can't tell apart.
+fn odd_numbers() -> List<F64> {
+  [F64.from_bits(0x7ff8_0000_0000_0123), F64.infinity(), -F64.infinity(), -0.0, 5e-324]
+}
+
+fn bits_of(rows: [List<F64>]) -> List<List<u64>> { rows.map(row => row.map(value => value.bits())) }
+
+// The join has to give what `from_table` gives for the whole table, even if that's a conflict.
+fn expect_written_out(table: Table, join: fn() -> Matrix fails JoinError) {
+  entries = table.map(row => row.map(cell => Entry.given(F64(cell.value), cell.halves.dimension())))
+  expected = Matrix.from_table(entries) catch :conflict(conflict) {
+    expect join() fails JoinError.conflict(found) and found == conflict
+    return
+  }
+
+  expect join() == expected and agrees(join(), table)
+}
+
+test "one matrix above another is the table of the first's rows and then the second's" {
+  (upper, lower, width) = each((1, 1, 1), (2, 1, 1), (1, 2, 2), (2, 1, 2), (1, 1, 3))
+  bottoms = all_samples(lower, width)
+  for top in all_samples(upper, width) {
+    for bottom in bottoms {
+      expect_written_out(top.table + bottom.table, () => top.matrix.above(bottom.matrix))
+    }
+  }
+}
+
+test "sizes that differ are refused, with both shapes" {
+  square = plain([[1.0, 2.0], [3.0, 4.0]])
+  expect square.above(plain([[5.0, 6.0, 7.0]])) fails :different_widths(
+    Shape { rows: 2, columns: 2 },
+    Shape { rows: 1, columns: 3 },
+  )
+}
+
+test "a matrix may be joined to itself" {
+  row = Matrix.from_table([[:given(1.0, one), :given(2.0, second)]])
+  expect "{row.above(row)}" == "1  2 s\n1  2 s"
+}
+
+test "numbers are copied bit for bit" {
+  (first, rest) = (odd_numbers(), odd_numbers().reversed())
+  expect bits_of(plain([first]).above(plain([rest])).values()) == bits_of([first, rest])
+}
+
+fn refusal(join: fn() -> Matrix fails JoinError) -> Text {
+  _ = join() catch e { return "{e}" }
+  "accepted"
+}
+
+test "a refusal reads as a sentence, and is for sizes before dimensions" {
+  timed = Matrix.from_table([[:given(1.0, one), :given(2.0, second)]])
+  spaced = Matrix.from_table([[:given(3.0, one), :given(4.0, meter)]])
+  expect refusal(() => timed.above(spaced))
+    == "these dimensions conflict: (1, 1) is m, (0, 1) is s, (0, 0) is 1, (1, 0) is 1. "
+      + "The others would make the first s"
+
+  wide = plain([[5.0, 6.0, 7.0]])
+  expect refusal(() => timed.above(wide)) == "a 1x2 matrix can't go above a 1x3 one"
+}
