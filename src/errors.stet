@@ -91,6 +91,7 @@ pub MatrixError is Shown {
 // Why two matrices couldn't be joined.
 pub type JoinError =
   | different_widths(Shape, Shape)
+  | different_heights(Shape, Shape)
   // No pattern fits the entries of both. The loop's positions are those in the joined table.
   | conflict(Conflict)
 
@@ -98,6 +99,7 @@ pub JoinError is Shown {
   fn text(self) -> Text {
     match self {
       :different_widths(top, bottom) => "a {top} matrix can't go above a {bottom} one"
+      :different_heights(left, right) => "a {left} matrix can't go beside a {right} one"
       :conflict(conflict) => "{conflict}"
     }
   }

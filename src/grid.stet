@@ -43,6 +43,16 @@ internal fn Grid.above(self, bottom: Grid) -> Grid {
   Grid { height: @height + bottom.height, width: @width, values: @values + bottom.values }
 }
 
+internal fn Grid.beside(self, right: Grid) -> Grid {
+  require @height == right.height
+
+  Grid.filled_by(@height, @width + right.width, (row, column) => if column < @width {
+    @at(row, column)
+  } else {
+    right.at(row, column - @width)
+  })
+}
+
 internal fn Grid.map(self, change: fn(F64) -> F64) -> Grid {
   Grid { height: @height, width: @width, values: @values.map(change) }
 }

@@ -16,6 +16,19 @@ internal fn above(top: Pattern, bottom: Pattern) -> Pattern fails JoinError {
   Pattern(top.rows + bottom.rows, top.columns)
 }
 
+// The rows on the right have to be those on the left times one factor, which is then taken out of
+// the columns on the right.
+internal fn beside(left: Pattern, right: Pattern) -> Pattern fails JoinError {
+  if left.rows.size != right.rows.size { fail :different_heights(left.shape(), right.shape()) }
+  factor = right.rows[0].per(left.rows[0])
+  if first_difference(left.rows, right.rows.map(row => row.per(factor))) is some(row) {
+    corners = [right.at(row, 0), right.at(0, 0), left.at(0, 0), left.at(row, 0)]
+    fail :conflict(rectangle(row, left.columns.size, corners))
+  }
+
+  Pattern(left.rows, left.columns + right.columns.map(column => column.per(factor)))
+}
+
 // The loop from (row, column) up to the first row, along that to (0, 0), and down to (row, 0).
 // `corners` has the dimensions of those four entries.
 fn rectangle(row: Size, column: Size, corners: [Dimension; 4]) -> Conflict {

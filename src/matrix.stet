@@ -172,6 +172,11 @@ pub fn Matrix.above(self, bottom: Matrix) -> Matrix fails JoinError {
   Matrix { pattern: joins.above(@pattern, bottom.pattern), grid: @grid.above(bottom.grid) }
 }
 
+// This matrix's columns, and then the other's. It's refused if no pattern fits the entries of both.
+pub fn Matrix.beside(self, right: Matrix) -> Matrix fails JoinError {
+  Matrix { pattern: joins.beside(@pattern, right.pattern), grid: @grid.beside(right.grid) }
+}
+
 pub fn Matrix.plus(self, other: Matrix) -> Matrix fails MatrixError {
   claim succeeds == @pattern.is_like(other.pattern)
   claim if succeeds { identical(result.pattern, @pattern) }

@@ -1,9 +1,11 @@
 // Compares joins with the tables that would be written out by hand.
 
-import dimensioned { Entry, JoinError, Matrix, Shape }
-import dimensioned/units { meter, one, second }
+import dimensioned { Dimension, Entry, JoinError, Matrix, Shape }
+import dimensioned/units { meter, one, radian, second }
 import ./by_hand { Table, agrees, all_samples }
-import ./numbers { plain }
+import ./numbers { expect_digits, plain }
+
+fn single(value: F64, dimension: Dimension) -> Matrix { Matrix([dimension], [one], [[value]]) }
 
 // Numbers that arithmetic wouldn't leave alone, or that `==` can't tell apart.
 fn odd_numbers() -> List<F64> {
@@ -33,22 +35,49 @@ test "one matrix above another is the table of the first's rows and then the sec
   }
 }
 
+test "one matrix beside another is the table of the first's columns and then the second's" {
+  (height, near, far) = each((1, 1, 1), (1, 2, 1), (2, 1, 2), (2, 2, 1), (3, 1, 1))
+  rights = all_samples(height, far)
+  for left in all_samples(height, near) {
+    for right in rights {
+      table = List.filled_by(height, i => left.table[i] + right.table[i])
+      expect_written_out(table, () => left.matrix.beside(right.matrix))
+    }
+  }
+}
+
+test "a covariance is put together from its blocks, in either order" {
+  range = single(4.0, meter.power(2))
+  shared = single(2.0, meter.times(radian))
+  bearing = single(10.0, radian.power(2))
+  covariance = range.beside(shared).above(shared.beside(bearing))
+  expect "{covariance}" == "4 m^2    2 m rad\n2 m rad  10 rad^2"
+  expect range.above(shared).beside(shared.above(bearing)) == covariance
+  expect_digits(covariance.factor(), Matrix([meter, radian], [one, one], [[2.0, 0.0], [1.0, 3.0]]))
+}
+
 test "sizes that differ are refused, with both shapes" {
   square = plain([[1.0, 2.0], [3.0, 4.0]])
   expect square.above(plain([[5.0, 6.0, 7.0]])) fails :different_widths(
     Shape { rows: 2, columns: 2 },
     Shape { rows: 1, columns: 3 },
   )
+  expect square.beside(plain([[5.0], [6.0], [7.0]])) fails :different_heights(
+    Shape { rows: 2, columns: 2 },
+    Shape { rows: 3, columns: 1 },
+  )
 }
 
 test "a matrix may be joined to itself" {
   row = Matrix.from_table([[:given(1.0, one), :given(2.0, second)]])
   expect "{row.above(row)}" == "1  2 s\n1  2 s"
+  expect "{row.beside(row)}" == "1  2 s  1  2 s"
 }
 
 test "numbers are copied bit for bit" {
   (first, rest) = (odd_numbers(), odd_numbers().reversed())
   expect bits_of(plain([first]).above(plain([rest])).values()) == bits_of([first, rest])
+  expect bits_of(plain([first]).beside(plain([rest])).values()) == bits_of([first + rest])
 }
 
 fn refusal(join: fn() -> Matrix fails JoinError) -> Text {
@@ -65,4 +94,7 @@ test "a refusal reads as a sentence, and is for sizes before dimensions" {
 
   wide = plain([[5.0, 6.0, 7.0]])
   expect refusal(() => timed.above(wide)) == "a 1x2 matrix can't go above a 1x3 one"
+
+  (short, tall) = (timed.transposed(), wide.transposed())
+  expect refusal(() => short.beside(tall)) == "a 2x1 matrix can't go beside a 3x1 one"
 }
