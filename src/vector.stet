@@ -68,6 +68,11 @@ pub fn Vector.entries(self) -> List<Quantity> {
 
 pub fn Vector.as_column(self) -> Matrix { @column }
 
+// This vector's entries, and then the other's.
+pub fn Vector.followed_by(self, other: Vector) -> Vector {
+  Vector { column: @column.above(other.column) catch _ { panic("one column can't conflict") } }
+}
+
 pub fn Vector.plus(self, other: Vector) -> Vector fails MatrixError {
   claim succeeds == @column.pattern.is_like(other.column.pattern)
   claim if succeeds { identical(result.column.pattern, @column.pattern) }

@@ -1,11 +1,15 @@
 // Compares joins with the tables that would be written out by hand.
 
-import dimensioned { Dimension, Entry, JoinError, Matrix, Shape }
+import dimensioned { Dimension, Entry, JoinError, Matrix, Quantity, Shape, Vector }
 import dimensioned/units { meter, one, radian, second }
 import ./by_hand { Table, agrees, all_samples }
-import ./numbers { expect_digits, plain }
+import ./numbers { expect_digits, plain, plain_vector }
+
+const speed = meter.per(second)
 
 fn single(value: F64, dimension: Dimension) -> Matrix { Matrix([dimension], [one], [[value]]) }
+
+fn meters(values: [F64]) -> Vector { Vector.of(values.map(value => Quantity(value, meter))) }
 
 // Numbers that arithmetic wouldn't leave alone, or that `==` can't tell apart.
 fn odd_numbers() -> List<F64> {
@@ -46,6 +50,31 @@ test "one matrix beside another is the table of the first's columns and then the
   }
 }
 
+test "a second sensor and then a third unknown are joined to the first" {
+  positions = Matrix.from_table([
+    [:given(1.0, one), :given(0.0, second)],
+    [:given(1.0, one), :given(2.0, second)],
+  ])
+  slopes = positions.above(Matrix.from_table([[:given(0.0, second.inverse()), :given(1.0, one)]]))
+  expect "{slopes}" == "1      0 s\n1      2 s\n0 1/s  1"
+
+  measurements = meters([0.0, 10.0]).followed_by(Vector.of([Quantity(2.0, speed)]))
+  expect "{measurements}" == "[0 m, 10 m, 2 m/s]"
+
+  deviations = meters([1.0, 1.0]).followed_by(Vector.of([Quantity(1.0, speed)]))
+  fit = slopes.fit(measurements, :deviations(deviations))
+  state = Vector.of([Quantity(1.0, meter), Quantity(4.0, speed)])
+  expect_digits(fit.state.as_column(), state.as_column())
+  expect fit.misfit.is_near(6.0, 6e-9)
+
+  squared = second.power(2)
+  wider = slopes.beside(Matrix([squared, squared, second], [one], [[0.0], [2.0], [2.0]]))
+  expect "{wider}" == "1      0 s  0 s^2\n1      2 s  2 s^2\n0 1/s  1    2 s"
+
+  accelerating = state.followed_by(Vector.of([Quantity(3.0, meter.per(squared))]))
+  expect "{wider.apply(accelerating)}" == "[1 m, 15 m, 10 m/s]"
+}
+
 test "a covariance is put together from its blocks, in either order" {
   range = single(4.0, meter.power(2))
   shared = single(2.0, meter.times(radian))
@@ -68,16 +97,27 @@ test "sizes that differ are refused, with both shapes" {
   )
 }
 
-test "a matrix may be joined to itself" {
+test "a matrix or a vector may be joined to itself" {
   row = Matrix.from_table([[:given(1.0, one), :given(2.0, second)]])
   expect "{row.above(row)}" == "1  2 s\n1  2 s"
   expect "{row.beside(row)}" == "1  2 s  1  2 s"
+
+  vector = Vector.of([Quantity(1.0, one), Quantity(2.0, second)])
+  expect "{vector.followed_by(vector)}" == "[1, 2 s, 1, 2 s]"
 }
 
 test "numbers are copied bit for bit" {
   (first, rest) = (odd_numbers(), odd_numbers().reversed())
   expect bits_of(plain([first]).above(plain([rest])).values()) == bits_of([first, rest])
   expect bits_of(plain([first]).beside(plain([rest])).values()) == bits_of([first + rest])
+  expect bits_of([plain_vector(first).followed_by(plain_vector(rest)).values()])
+    == bits_of([first + rest])
+}
+
+test "a NaN and an infinity keep their places and their dimensions" {
+  joined = meters([F64.nan()]).followed_by(meters([F64.infinity(), 3.0]))
+  expect joined.dimensions() == [meter, meter, meter]
+  expect joined.values()[0].is_nan() and joined.values()[1..] == [F64.infinity(), 3.0]
 }
 
 fn refusal(join: fn() -> Matrix fails JoinError) -> Text {

@@ -25,6 +25,15 @@ test "a vector gives back what it was made from" {
   }
 }
 
+test "one vector followed by another has the entries of both, whatever their dimensions" {
+  rests = all_columns(each(1..=3))
+  for first in all_columns(each(1..=3)) {
+    for rest in rests {
+      expect vector_of(first).followed_by(vector_of(rest)) == vector_of(first + rest)
+    }
+  }
+}
+
 test "scaling multiplies every entry, by a factor of either sign" {
   factor = Cell { value: each(-3, 0, 2), halves: Halves { length: 1, time: 2 } }
   for column in all_columns(each(1..=4)) {
