@@ -224,3 +224,19 @@ pub proof fn divisors_swap(a: Powers, b: Powers, c: Powers, d: Powers) {
   ratios_regroup(a, b, c, d)
   factor_moves_out(a, c.per(b), d)
 }
+
+// What's left after multiplying and dividing by a rectangle's four corners in turn.
+pub proof fn rectangle_leaves(a: Powers, b: Powers, c: Powers, d: Powers) {
+  spec left = one().times(a.per(b)).times(c.per(d))
+  claim left == a.per(b.per(c.per(d)))
+  claim (left == one()) == (a.per(b) == d.per(c))
+
+  commutes(one(), a.per(b))
+  one_changes_nothing(a.per(b))
+  dividing_by_ratio(a, b, c.per(d))
+  factor_moves_out(a, c.per(d), b)
+  ratios_chain(d, c, d)
+  inverse_cancels(d)
+  division_undoes(a.per(b), c.per(d))
+  division_undoes(d.per(c), c.per(d))
+}

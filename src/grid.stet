@@ -4,6 +4,7 @@ import ./errors { Position }
 
 // The values are stored row by row.
 internal data Grid { height: Size, width: Size, values: List<F64> }
+  where values.size == height * width
 
 internal fn Grid.filled_by(height: Size, width: Size, value_at: fn(Size, Size) -> F64) -> Grid {
   var values = List<F64>()
@@ -37,20 +38,48 @@ internal fn Grid.transposed(self) -> Grid {
   Grid.filled_by(@width, @height, (row, column) => @at(column, row))
 }
 
+// This grid has each of the block's numbers, moved down by `top` and across by `left`.
+internal spec fn Grid.has_block(self, block: Grid, top: Int, left: Int) -> Bool {
+  0 <= top <= @height - block.height
+    and 0 <= left <= @width - block.width
+    and every i in 0..block.height {
+      every j in 0..block.width {
+        identical(@values[(top + i) * @width + left + j], block.values[i * block.width + j])
+      }
+    }
+}
+
 internal fn Grid.above(self, bottom: Grid) -> Grid {
   require @width == bottom.width
+  claim result.has_block(self, 0, 0), result.has_block(bottom, @height, 0)
 
   Grid { height: @height + bottom.height, width: @width, values: @values + bottom.values }
 }
 
 internal fn Grid.beside(self, right: Grid) -> Grid {
   require @height == right.height
+  claim result.has_block(self, 0, 0), result.has_block(right, 0, @width)
 
-  Grid.filled_by(@height, @width + right.width, (row, column) => if column < @width {
-    @at(row, column)
-  } else {
-    right.at(row, column - @width)
-  })
+  width = @width + right.width
+  var values = List<F64>()
+  values.reserve(@height * width)
+  for row in 0..@height {
+    invariant values.size == row * width
+    invariant every i in 0..row {
+      every j in 0..@width { identical(values[i * width + j], @values[i * @width + j]) }
+    }
+
+    invariant every i in 0..row {
+      every j in 0..right.width {
+        identical(values[i * width + @width + j], right.values[i * right.width + j])
+      }
+    }
+
+    values.extend(@row(row))
+    values.extend(right.row(row))
+  }
+
+  Grid { height: @height, width, values }
 }
 
 internal fn Grid.map(self, change: fn(F64) -> F64) -> Grid {

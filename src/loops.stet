@@ -5,7 +5,7 @@
 import ../model/powers { Powers }
 import ./dimension { Dimension }
 import ./entries { Entry, fits, has_size }
-import ./errors { LoopEntry }
+import ./errors { Conflict, LoopEntry }
 import ./pattern { Pattern }
 
 internal spec fn is_given(table: [List<Entry>], entry: LoopEntry) -> Bool {
@@ -17,9 +17,12 @@ internal spec fn is_given(table: [List<Entry>], entry: LoopEntry) -> Bool {
 
 // The entries are all in the table, and lead back to the start by columns and rows in turn.
 internal spec fn is_loop(table: [List<Entry>], entries: [LoopEntry]) -> Bool {
+  is_closed(entries) and every entry in entries { is_given(table, entry) }
+}
+
+spec fn is_closed(entries: [LoopEntry]) -> Bool {
   entries.size > 0
     and entries.size % 2 == 0
-    and (every entry in entries { is_given(table, entry) })
     and (every k in 0..entries.size / 2 {
       entries[2 * k].position.column == entries[2 * k + 1].position.column
     })
@@ -46,6 +49,13 @@ internal spec fn is_conflict(table: [List<Entry>], entries: [LoopEntry]) -> Bool
 internal spec fn is_implied(entries: [LoopEntry], implied: Dimension) -> Bool {
   entries.size > 0
     and leftover(entries, entries.size / 2) == entries[0].dimension.exact().per(implied.exact())
+}
+
+// Wherever its entries came from, the loop is closed and conflicts, and `implied` would mend it.
+internal spec fn is_real(conflict: Conflict) -> Bool {
+  is_closed(conflict.entries)
+    and leftover(conflict.entries, conflict.entries.size / 2) != powers.one()
+    and is_implied(conflict.entries, conflict.implied)
 }
 
 // The pattern has the dimension of every entry but the first.

@@ -11,7 +11,7 @@ import ./entries { Entry, fits, is_rectangle, is_undetermined }
 import ./errors { EstimateError, JoinError, MatrixError, RowCount, RowSize, Shape, TableError }
 import ./grid { Grid }
 import ./inference
-import ./joins
+import ./joins { is_above, is_beside, is_conflict_between }
 import ./least_squares
 import ./loops { is_conflict, is_implied }
 import ./pattern { Pattern, can_multiply }
@@ -156,6 +156,11 @@ internal fn Matrix.at(self, row: Size, column: Size) -> Quantity {
   Quantity(@grid.at(row, column), @pattern.at(row, column))
 }
 
+// This matrix has each of the block's numbers, moved down by `top` and across by `left`.
+internal spec fn Matrix.has_numbers_of(self, block: Matrix, top: Int, left: Int) -> Bool {
+  @grid.has_block(block.grid, top, left)
+}
+
 // The bare numbers, row by row.
 pub fn Matrix.values(self) -> List<List<F64>> {
   List.filled_by(@grid.height, row => copy @grid.row(row))
@@ -169,11 +174,39 @@ pub fn Matrix.transposed(self) -> Matrix {
 
 // This matrix's rows, and then the other's. It's refused if no pattern fits the entries of both.
 pub fn Matrix.above(self, bottom: Matrix) -> Matrix fails JoinError {
+  claim if succeeds { is_above(result.pattern, @pattern, bottom.pattern) }
+  claim if succeeds {
+    result.has_numbers_of(self, 0, 0) and result.has_numbers_of(bottom, @grid.height, 0)
+  }
+
+  claim (succeeds or fails :conflict(_)) == (@shape().columns == bottom.shape().columns)
+  claim if fails :conflict(conflict) {
+    is_conflict_between(conflict, @pattern, bottom.pattern, @grid.height, 0)
+  }
+
+  claim if fails {
+    every whole: Pattern { not is_above(whole, @pattern, bottom.pattern) }
+  }
+
   Matrix { pattern: joins.above(@pattern, bottom.pattern), grid: @grid.above(bottom.grid) }
 }
 
 // This matrix's columns, and then the other's. It's refused if no pattern fits the entries of both.
 pub fn Matrix.beside(self, right: Matrix) -> Matrix fails JoinError {
+  claim if succeeds { is_beside(result.pattern, @pattern, right.pattern) }
+  claim if succeeds {
+    result.has_numbers_of(self, 0, 0) and result.has_numbers_of(right, 0, @grid.width)
+  }
+
+  claim (succeeds or fails :conflict(_)) == (@shape().rows == right.shape().rows)
+  claim if fails :conflict(conflict) {
+    is_conflict_between(conflict, @pattern, right.pattern, 0, @grid.width)
+  }
+
+  claim if fails {
+    every whole: Pattern { not is_beside(whole, @pattern, right.pattern) }
+  }
+
   Matrix { pattern: joins.beside(@pattern, right.pattern), grid: @grid.beside(right.grid) }
 }
 

@@ -70,6 +70,12 @@ pub fn Vector.as_column(self) -> Matrix { @column }
 
 // This vector's entries, and then the other's.
 pub fn Vector.followed_by(self, other: Vector) -> Vector {
+  claim result.size() == @size() + other.size()
+  claim every i in 0..@size() { result.entry(i) == @entry(i) }
+  claim every i in 0..other.size() { result.entry(@size() + i) == other.entry(i) }
+  claim result.column.has_numbers_of(@column, 0, 0)
+  claim result.column.has_numbers_of(other.column, @size(), 0)
+
   Vector { column: @column.above(other.column) catch _ { panic("one column can't conflict") } }
 }
 
