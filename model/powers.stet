@@ -237,6 +237,5 @@ pub proof fn rectangle_leaves(a: Powers, b: Powers, c: Powers, d: Powers) {
   factor_moves_out(a, c.per(d), b)
   ratios_chain(d, c, d)
   inverse_cancels(d)
-  division_undoes(a.per(b), c.per(d))
   division_undoes(d.per(c), c.per(d))
 }

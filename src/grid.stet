@@ -65,15 +65,6 @@ internal fn Grid.beside(self, right: Grid) -> Grid {
   values.reserve(@height * width)
   for row in 0..@height {
     invariant values.size == row * width
-    invariant every i in 0..row {
-      every j in 0..@width { identical(values[i * width + j], @values[i * @width + j]) }
-    }
-
-    invariant every i in 0..row {
-      every j in 0..right.width {
-        identical(values[i * width + @width + j], right.values[i * right.width + j])
-      }
-    }
 
     values.extend(@row(row))
     values.extend(right.row(row))

@@ -72,7 +72,6 @@ internal fn above(top: Pattern, bottom: Pattern) -> Pattern fails JoinError {
       (expected, found) = (top.columns[column].exact(), bottom.columns[column].exact())
       powers.common_divisor_cancels(lower, upper, powers.one())
       powers.common_divisor_cancels(lower, upper, expected)
-      powers.division_undoes(lower.per(found), upper.per(expected))
       powers.division_undoes(lower.per(expected), upper.per(expected))
       powers.divisors_cancel(lower, found, expected)
     }
