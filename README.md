@@ -96,13 +96,51 @@ A 1000x1000 factor takes 0.5 to 1 s, and a fit of 6 unknowns to 100,000 measurem
 0.1 s, on a processor with AVX2. Each distance, and each fit under a covariance, factors it again. A
 fit's time grows with the square of its unknowns, and 1000 of them take half a minute or more.
 
+## Joining two sensors for one fit
+```stet
+import local/dimensioned { Matrix, Quantity, Vector }
+import local/dimensioned/units { meter, one, second }
+
+fn main() {
+  // One sensor sees two positions, 2 seconds apart.
+  position_slopes = Matrix.from_table([
+    [:given(1.0, one), :given(0.0, second)],
+    [:given(1.0, one), :given(2.0, second)],
+  ])
+  positions = Vector.of([Quantity(0.0, meter), Quantity(10.0, meter)])
+  position_deviations = Vector.of([Quantity(1.0, meter), Quantity(1.0, meter)])
+
+  // The other sees a speed.
+  speed_slopes = Matrix.from_table([[:given(0.0, second.inverse()), :given(1.0, one)]])
+  speeds = Vector.of([Quantity(2.0, meter.per(second))])
+  speed_deviations = Vector.of([Quantity(1.0, meter.per(second))])
+
+  slopes = position_slopes.above(speed_slopes)
+  deviations = position_deviations.followed_by(speed_deviations)
+  fit = slopes.fit(positions.followed_by(speeds), :deviations(deviations))
+  Console.print("{fit.state}, with a misfit of {fit.misfit}")  // [1 m, 4 m/s], with a misfit of 6
+
+  // To add an acceleration to the unknowns, put its column beside the others.
+  squared = second.power(2)
+  column = Vector.of([Quantity(0.0, squared), Quantity(2.0, squared), Quantity(2.0, second)])
+  Console.print("{slopes.beside(column.as_column()).shape()}")  // 3x3
+}
+```
+
+Any vector can follow another, but `above` and `beside` can fail with a `JoinError`:
+- `:different_widths` and `:different_heights` have both shapes.
+- `:conflict` means that no pattern fits the entries of both, as with `[[1, 2 s]]` above `[[3, 4 m]]`.
+  It has a loop of four entries, at their positions in the joined table, as `from_table` would give.
+
+Joining two halves of a 1000x1000 matrix takes some 5 ms.
+
 ## What it has
 | Type | Make one with | Then use |
 |-|-|-|
 | `Dimension` | `meter`, `second`, `radian` and the others in units.stet | `times`, `per`, `inverse`, `power(2)`, `power(1, 2)`, `exponent(:time)` |
 | `Quantity` | `Quantity(3.0, meter)` | `plus`, `minus`, `times`, `per`, `sqrt`, `value_in(meter)` |
-| `Vector` | `Vector.of(quantities)` | `plus`, `minus`, `scaled`, `dot`, `outer`, `get`, `size`, `entries`, `dimensions`, `values`, `as_column` |
-| `Matrix` | `Matrix.from_table(entries)`, `Matrix(rows, columns, numbers)`, `filled_by`, `identity`, `covariance` | `plus`, `minus`, `scaled`, `times`, `apply`, `transposed`, `inverse`, `determinant`, `power`, `factor`, `squared_distance`, `fit`, `get`, `shape`, `row_dimensions`, `column_dimensions`, `values` |
+| `Vector` | `Vector.of(quantities)` | `plus`, `minus`, `scaled`, `dot`, `outer`, `followed_by`, `get`, `size`, `entries`, `dimensions`, `values`, `as_column` |
+| `Matrix` | `Matrix.from_table(entries)`, `Matrix(rows, columns, numbers)`, `filled_by`, `identity`, `covariance` | `plus`, `minus`, `scaled`, `times`, `apply`, `transposed`, `above`, `beside`, `inverse`, `determinant`, `power`, `factor`, `squared_distance`, `fit`, `get`, `shape`, `row_dimensions`, `column_dimensions`, `values` |
 
 Numbers are F64s in SI units, and nothing is converted. Rows and columns count from 0. All four types
 can be printed and compared with `==`.
@@ -124,8 +162,8 @@ under a second. A singular matrix can take five times as long, and the rare inve
 mended (see below) some tens of times.
 
 ## What's proved
-These are about dimensions, and not about the numbers. A program that adds the package gets the proofs
-too, and `stet prove deps` checks them.
+Except for a join's, these are about dimensions, and not about the numbers. A program that adds the
+package gets the proofs too, and `stet prove deps` checks them.
 
 Tables:
 - A matrix that's made from a table has every dimension that the table gives, and no other way of
@@ -162,6 +200,10 @@ Everything else is proved for the calls that return or are refused, and not agai
   covariance's dimensions. The slopes times a fitted state have the measurements' dimensions. Neither
   product is ever refused. Each entry of a state's covariance has the product of two unknowns'
   dimensions. That says nothing of a factor or a fit that's refused for its numbers.
+- A join has the first's entries and then the second's, each in its place with its number and its
+  dimension, and no others. A join of matrices is refused only if the sizes differ or no pattern fits
+  the entries of both. In the second case it has a loop of those entries, which does conflict, and the
+  dimension that the loop implies is the one that would mend it.
 
 ## What's checked on every call
 These checks are tested, and not proved.
@@ -190,7 +232,8 @@ The products that a negative power takes after the inverse have no check.
   and fits are compared with exact fractions, in shuffled orders and at scales of up to 10^30, with
   precisions up to 10^39 apart. The order of the checks, and the entry that each names, are only tested
   too.
-- That a conflict's loop repeats no entry.
+- That a conflict's loop repeats no entry, and that a join's is the one that `from_table` would give.
+- That one vector can always follow another, and that a join keeps the very bits of a NaN.
 - That a determinant's other terms have the same dimension as the diagonal's.
 - The derived units' definitions, comparing matrices with `==`, printing, and the details of refusals
   other than conflicts and undetermined blanks.

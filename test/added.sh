@@ -18,7 +18,7 @@ for file in $(cd "$package" && ls *.stet src/*.stet model/*.stet); do
   fi
 done
 
-for example in 1 2; do
+for example in 1 2 3; do
   awk -v wanted="$example" '/^```/ { inside = /stet/ && ++seen == wanted; next } inside' \
     "$package/README.md" > src/main.stet
   stet run >> "$work/printed"
@@ -32,4 +32,6 @@ entry (0, 0) of the product would add m^2 (term 0) to m^2/s^2 (term 1)
 [1 m, 4 m/s], with a misfit of 6
 11.00
 [m, m/s]
+[1 m, 4 m/s], with a misfit of 6
+3x3
 END
