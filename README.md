@@ -162,20 +162,27 @@ under a second. A singular matrix can take five times as long, and the rare inve
 mended (see below) some tens of times.
 
 ## What's proved
-Except for a join's, these are about dimensions, and not about the numbers. A program that adds the
-package gets the proofs too, and `stet prove deps` checks them.
+The proofs are about dimensions. Apart from a join's copying, no number is proved right, and neither is
+any refusal for a matrix's numbers, such as `:singular` or `:undecided`. A program that adds the package
+gets the proofs too, and `stet prove deps` checks them.
+
+A *pattern* is a dimension for each row and each column. It *fits* a table if every dimension that the
+table gives is its row's divided by its column's.
 
 Tables:
 - A matrix that's made from a table has every dimension that the table gives, and no other way of
   filling in the blanks would fit.
-- A table that fits no pattern is always refused with a loop. The loop is made of your own entries, it
-  does conflict, and the dimension that it implies is the one that would mend it.
-- A table that has an entry, and whose rows are of one length, is refused in only two cases: no pattern
-  fits it, or some pattern does but the blank that's named could have any dimension at all.
-- Making a matrix from a table always ends, and doesn't panic. That leaves out running out of memory
-  or stack, and counting the entries of a table too large for any memory.
+- A table that fits no pattern is always refused with a loop of your own entries, which do conflict.
+  The dimension that it suggests for the first of them would mend that loop, though the table may have
+  others.
+- The only other tables that are refused are empty, have rows of different lengths, or have a blank that
+  could have any dimension at all. The refusal names such a blank.
+- Making a matrix from a table always ends, and doesn't panic unless the table is too large for the
+  memory or the stack.
 
-Everything else is proved for the calls that return or are refused, and not against panics:
+The rest say what a call returns or refuses. They don't rule out a panic.
+
+Arithmetic:
 - Multiplying and dividing dimensions, and raising them to powers, is exact for fractions of any size.
   Two dimensions are equal exactly when their exponents are.
 - Quantities can be added exactly when their dimensions are equal. Their sums, products, ratios and
@@ -189,21 +196,26 @@ Everything else is proved for the calls that return or are refused, and not agai
   outer product or a covariance has the product of two entries' dimensions.
 - An inverse is never refused for a square matrix's dimensions. A matrix times its inverse, in either
   order, accepts a vector that fits it and leaves that vector's dimensions unchanged (proved.stet and
-  src/laws.stet). That says nothing of a matrix that's refused for its numbers.
+  src/laws.stet).
 - A matrix can be squared, or raised to a higher power, exactly when its product with itself makes
   sense. The power has the dimensions of the repeated product. The power 1 of a square matrix is that
   matrix, and the power -1 has its inverse's dimensions.
 - Every square matrix has a determinant, whose dimension is the product of the diagonal's.
-- A factor, a distance or a fit is refused for its sizes or dimensions only if they make no sense. If
-  they make none, it's always refused, either for that or for its noise's numbers, which come first.
-- Each row of a factor has its deviation's dimension, and a factor times its transpose has the
-  covariance's dimensions. The slopes times a fitted state have the measurements' dimensions. Neither
-  product is ever refused. Each entry of a state's covariance has the product of two unknowns'
-  dimensions. That says nothing of a factor or a fit that's refused for its numbers.
+
+Factors, distances and fits:
+- Sizes or dimensions that make no sense are always refused, though a fault in the noise's numbers may
+  be reported first. Those that make sense are never the reason for a refusal.
+- Each row of a factor has its deviation's dimension. A factor can always be multiplied by its
+  transpose, and that gives the covariance's dimensions.
+- The slopes can always be applied to the fitted state, and that gives the measurements' dimensions.
+  Each entry of the state's covariance has the product of two unknowns' dimensions.
+
+Joins:
 - A join has the first's entries and then the second's, each in its place with its number and its
-  dimension, and no others. A join of matrices is refused only if the sizes differ or no pattern fits
-  the entries of both. In the second case it has a loop of those entries, which does conflict, and the
-  dimension that the loop implies is the one that would mend it.
+  dimension, and no others. Putting numbers into a matrix or a vector, and reading them out, is only
+  tested.
+- Two matrices are refused only if their sizes don't match, or no pattern fits the entries of both. In
+  the second case you get a loop that conflicts, as you do for a table.
 
 ## What's checked on every call
 These checks are tested, and not proved.
@@ -224,14 +236,14 @@ These checks are tested, and not proved.
 The products that a negative power takes after the inverse have no check.
 
 ## What's only tested
-- All the numbers, and when a matrix counts as singular. They're compared with arithmetic by hand,
+- The numbers, and when a matrix counts as singular. They're compared with arithmetic by hand,
   Cramer's rule, textbook elimination and formulas, with rows and columns scaled by up to 10^60. The
   tests include matrices whose entries grow during elimination, ones whose determinants' largest terms
   cancel, and a few that are 1000x1000.
 - The numbers of a factor, a distance and a fit, and when they're refused for their numbers. Distances
   and fits are compared with exact fractions, in shuffled orders and at scales of up to 10^30, with
   precisions up to 10^39 apart. The order of the checks, and the entry that each names, are only tested
-  too.
+  too. REVIEWS.md has fits that those tests miss, whose covariances are wrong.
 - That a conflict's loop repeats no entry, and that a join's is the one that `from_table` would give.
 - That one vector can always follow another, and that a join keeps the very bits of a NaN.
 - That a determinant's other terms have the same dimension as the diagonal's.
