@@ -75,3 +75,67 @@ Three things aren't bugs, but may surprise a user:
 - Each join copies both sides, so growing a vector by one entry 10,000 times takes 3 s.
 - A power that overflows gets NaNs in its other entries: `[[2, 0], [0, 1]]` to the 2048th has two for its
   zeros.
+
+## 2027-01-09, at 5e4cdd5 (issue 20)
+
+The code hasn't changed since the review above. I found that its bug 1 doesn't need extreme slopes, and
+I found one new bug, in inverses and determinants. As above, all entries are pure numbers, rows and
+unknowns count from 0, and the right answers are from exact fractions.
+
+### Bug 1 again: a wrong covariance, from small whole slopes and equal deviations
+Take a quantity that grows by a factor b at each of n steps. Row 0 measures unknown 0, and each row i
+from 1 to n - 1 measures unknown i minus b times unknown i - 1. One more row is a copy of row n - 1, with
+a slope of 1 for unknown 1 as well. Every measurement is 0, and every deviation is 1.
+
+The last two rows differ by just unknown 1, so they measure it with a variance of 2. Its fitted variance
+has to be less than that, by rule 9.
+
+| b | n | Unknown 1's variance | Got, without warning |
+|-|-|-|-|
+| 1000 | 12 | 1.999996 | **1000001** |
+| 10 | 31 | 1.961165 | **101** |
+| 2 | 100 | 1.428571 | **5** |
+
+Those are the variances that it would have without the last row. In the third case, every slope is 0,
+1 or -2.
+
+### Bug 3: a matrix is called singular, and its determinant is 0, just for its order or scale
+- Input, where d is 1.00000001:
+  `[[1, d, 1, 0, 0], [1, 1, 1, 0, 0], [1, 1, -1, 1, 1], [0, 0, 1, 1, 1], [0, 1, 1, 1, d]]`.
+- Right: it has an inverse, and its determinant is 3 (d - 1)^2, or 3.0e-16. That's small, but it isn't
+  rounding: changing every entry by a part in 10^15 moves it by under a millionth of itself.
+- Got: `inverse` and `power(-1)` fail as **`:singular`**, and `determinant` is **exactly 0**.
+- Rule 7 says that order and scale can't matter. But it's inverted, and its determinant is right to seven
+  digits, if it's transposed, if rows 3 and 4 are swapped, or if row 4 is multiplied by 10. Of the 14,400
+  orders of its rows and columns, 270 fail, and the rest give both answers to seven digits.
+- `[[0, -1, 1, 1, 1], [2, 0, 0, 1, d], [0, 0, 0, 1, 1], [1, 1, 1, 0, 0], [d, 1, 1, 0, 0]]` does the same
+  in 1,560 of its orders. Its determinant is 2.0e-16.
+
+It's rare. I saw it only in matrices of 5x5 or more that were built to be nearly singular in two or more
+ways at once.
+
+### Named gaps that could hurt a user, for the owner to decide
+- **One more measurement can make a fit `:undecided`.** The growing quantity above is refused with b and
+  n of 1000 and 10, of 10 and 24, or of 2 and 75, and is accepted without its last row. NOTES.md allows
+  a refusal where nine digits can't be found. But README.md gives that limit under precisions more than
+  10^10 apart, and these are all equal.
+- **A fitted covariance can be accepted, and give a distance that's 5% off.** Fit a line through 400 Unix
+  timestamps, a second apart from 1800000000, with deviations of 1. Moving the line by 1 is a squared
+  distance of 400, but `fit.covariance.squared_distance([1, 0])` is 380.1. With 300 timestamps the
+  covariance is refused. README.md warns of the rounding, but a caller sees nothing wrong.
+
+### What I tried, and found right
+All but the demo was through a separate program that added the package.
+- 50,000 small fits under correlated noise, some of it nearly singular, and 110,000 with deviations,
+  against exact fractions. Ten were wrong, and all ten are past README.md's 10^18 deviations.
+- 70,000 fits of up to 24 unknowns, against 400-digit arithmetic: sparse ones, smoothers, peaks, decays
+  and chains. Only the chains gave wrong answers, as in bug 1, and one was refused for its order, as in
+  bug 2.
+- 33,000 inverses and determinants of up to 14x14, against exact fractions, including circuits and
+  saddle points. The 14 inverses that stood out were within rounding. Bug 3 came from a million more
+  shuffles of matrices with nearly singular blocks or long chains.
+- Distances, fits and inverses with all their numbers scaled alike, over nearly a float's whole range.
+- 1000x1000 tables that were full, nearly blank or in conflict, with whole and fractional exponents. Each
+  took under half a second. Also printing, `==`, vectors of a million entries, and the demo.
+- Eleven kinds of 1000x1000 covariance, and 18 fits to 100,000 measurements, for time and refusals. One
+  was slow: with a diagonal of 1 and all other entries 1e-160, an inverse took 22 s and a determinant 13 s.
