@@ -1,9 +1,7 @@
 # Notes
 
 ## Open questions about the spec
-- **What should a join do when the sizes fit, but the dimensions don't?** The ticket only refuses sizes.
-  But `[[1, 2 s]]` above `[[3, 4 m]]` fits no pattern, so no matrix has those entries. Rules 3 and 10
-  leave one choice, and it's refused with a loop, as that table would be if it were written out.
+None.
 
 ## Rules that must always hold
 1. Exponents are exact. They never round or overflow, and two ways of writing one dimension are equal.
@@ -40,6 +38,7 @@ answers or refusals, and a determinant is never refused, even when it may be onl
 - If the entries of a matrix, or of its inverse, differ by some 300 powers of ten, underflow may make
   tiny entries of the inverse 0, or wrong in every digit.
 - `:singular` also covers a matrix whose inverse exists but can't be found accurately.
+- A negative power may be off by about as much as rounding the matrix's own entries would cause.
 - A fractional exponent's denominator has to be positive, so write `power(-1, 2)`. Any other panics.
 - There are eight base dimensions: the SI's seven, and angle. A count such as pixels is a pure number.
 - A covariance has to be square, have like dimensions at (i, j) and (j, i), be finite, have a positive

@@ -86,9 +86,10 @@ The work is done in 32 digits, and rounded at the end.
   `:undecided` if it can't be found to nine digits, as when the most precise measurements have slopes
   that are parallel to 22 digits, and not exactly.
 - **Your own rounding isn't undone.** The answers are for the numbers as given, so near those limits
-  they can hang on the last digits. A fitted covariance is rounded too, and may be refused as a
-  covariance, as it is for a line through ten Unix timestamps. Count time from the first sighting to
-  avoid that.
+  they can hang on the last digits. A fitted covariance is rounded too, and a distance is right for that
+  rounded covariance. So it can be some percent off without a refusal: a line through 400 Unix
+  timestamps a second apart gives 380 where the fit itself implies 400. With ten timestamps, it's refused
+  as a covariance. Count time from the first sighting to avoid both.
 - **Numbers some 300 powers of ten apart** may give a wrong answer or refusal. That counts slopes and
   measurements after they're divided by their deviations, and the answer's own numbers.
 

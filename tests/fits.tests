@@ -164,3 +164,12 @@ test "the limits that README.md gives for a line through timestamps hold" {
     .factor() fails :not_positive_definite
   _ = line_through(List.filled_by(10, k => F64(k))).covariance.factor()
 }
+
+test "a distance under a fitted covariance is some percent off, unless time starts near 0" {
+  // Moving the line by 1 m moves each of the 400 sightings by one deviation.
+  moved = vector_of([1.0, 0.0], [meter, speed])
+  (start, expected, tolerance) = each((1.8e9, 380.1, 0.1), (0.0, 400.0, 1e-9))
+  expect line_through(List.filled_by(400, k => start + F64(k))).covariance
+    .squared_distance(moved)
+    .is_near(expected, tolerance)
+}
