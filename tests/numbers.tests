@@ -52,3 +52,12 @@ pub fn shuffled_order(edit rng: random.Rng, size: Size) -> List<Size> {
 pub fn plain_vector(values: [F64]) -> Vector {
   Vector.of(values.map(value => Quantity(value, one)))
 }
+
+pub fn all_orders(size: Size) -> List<List<Size>> {
+  if size == 0 { return [[]] }
+  all_orders(size - 1).flat_map(order => List.filled_by(size, at => {
+    var longer = copy order
+    longer.insert(at, size - 1)
+    longer
+  }))
+}
