@@ -93,3 +93,15 @@ test "two unknowns are held to a sum by a very precise measurement, given once o
   expect fit.state.values() == [2.5, 3.5] and fit.misfit == 4.5
   expect variance(fit, 0) == 0.5 and variance(fit, 1) == 0.5
 }
+
+test "very large measurements don't cost a small unknown its digits" {
+  large = each(1e25, 1e30, 1e35, 1e300)
+  fit = Rows {
+    slopes: [[1.0, 0.0], [0.0, 1.0], [1.0, 1.0]],
+    measurements: [large, 1.0, large],
+    deviations: [1.0; 3],
+  }.fit_in(each(all_orders(3)))
+
+  expect is_right(fit.state.values()[0], large) and is_right(fit.state.values()[1], 2.0 / 3.0)
+  expect is_right(fit.misfit, 1.0 / 3.0)
+}
