@@ -62,8 +62,28 @@ fn correlated(deviations: [F64], edit rng: random.Rng) -> Matrix {
   })))
 }
 
-fn expect_near(fit: Fit, expected: ExactFit) {
-  expect fit.misfit.is_near(expected.misfit, 1e-12 * expected.misfit)
+// Returns the noise, and the right answer under it.
+fn Problem.with_noise(self, is_correlated: Bool, edit rng: random.Rng) -> (Noise, ExactFit?) {
+  covariance = if is_correlated {
+    correlated(@deviations, edit rng)
+  } else {
+    Matrix.covariance(plain_vector(@deviations))
+  }
+
+  noise: Noise = if is_correlated {
+    :covariance(covariance)
+  } else {
+    :deviations(plain_vector(@deviations))
+  }
+
+  (noise, exact.fit(@slopes, @measurements, covariance.values()))
+}
+
+fn Problem.fit(self, noise: Noise) -> Fit { plain(@slopes).fit(plain_vector(@measurements), noise) }
+
+// A misfit that's under `least_misfit` has its digits beside that.
+fn expect_near(fit: Fit, expected: ExactFit, least_misfit: F64 = 0.0) {
+  expect fit.misfit.is_near(expected.misfit, 1e-12 * max(expected.misfit, least_misfit))
   expect fit.covariance == fit.covariance.transposed()
 
   deviations = List.filled_by(expected.state.size, j => expected.covariance[j][j].sqrt())
@@ -81,25 +101,50 @@ test "a fit is right to twelve digits, at any scale and in any order" {
   is_correlated = each(false, true)
   var rng = random.new(each(1..=2))
   for _ in 0..8 {
-    Problem { slopes, measurements, deviations } =
-      any_problem(kind, precise, edit rng).rearranged(edit rng)
-    covariance = if is_correlated {
-      correlated(deviations, edit rng)
+    problem = any_problem(kind, precise, edit rng).rearranged(edit rng)
+    (noise, exact_fit) = problem.with_noise(is_correlated, edit rng)
+    if exact_fit is some(expected) {
+      expect_near(problem.fit(noise), expected)
     } else {
-      Matrix.covariance(plain_vector(deviations))
+      expect problem.fit(noise) fails :undecided
     }
+  }
+}
 
-    noise: Noise = if is_correlated {
-      :covariance(covariance)
-    } else {
-      :deviations(plain_vector(deviations))
-    }
+// The first rows are a triangle with no 0 on its diagonal, so no rounding could make the columns
+// dependent. Each later row is an earlier one with one slope drawn again. Slopes, measurements and
+// deviations can each be so far apart that the answer is what's left after any number of digits
+// cancel.
+fn canceling_problem(edit rng: random.Rng) -> Problem {
+  (unknowns, large) = [(2, 1e30), (3, 1e16), (4, 1e16), (4, 1e10), (6, 1e7)][rng.below(5)]
+  sizes = [1.0, -1.0, 3.0, large, 1.0 / large, 0.0, 0.0]
+  var slopes = List.filled_by(unknowns, i => List.filled_by(unknowns, j => if j > i {
+    0.0
+  } else {
+    sizes[rng.below(if i == j { 5 } else { 7 })]
+  }))
 
-    if exact.fit(slopes, measurements, covariance.values()) is some(expected) {
-      expect_near(plain(slopes).fit(plain_vector(measurements), noise), expected)
-    } else {
-      expect plain(slopes).fit(plain_vector(measurements), noise) fails :undecided
-    }
+  for _ in 0..=rng.below(3) {
+    var row = copy slopes[rng.below(slopes.size)]
+    row[rng.below(unknowns)] = sizes[rng.below(7)]
+    slopes.push(row)
+  }
+
+  Problem {
+    measurements: slopes.map(_ => [0.0, 1.0, rng.float(), 1e35][rng.below(4)]),
+    deviations: slopes.map(_ => [1.0, 3.0, 1.0.ldexp(-34), 1.0.ldexp(-130)][rng.below(4)]),
+    slopes,
+  }
+}
+
+test "a fit that's returned is right, however many digits cancel" {
+  is_correlated = each(false, true)
+  var rng = random.new(each(1..=10))
+  for _ in 0..10 {
+    problem = canceling_problem(edit rng).rearranged(edit rng)
+    (noise, exact_fit) = problem.with_noise(is_correlated, edit rng)
+    fit = problem.fit(noise) catch :undecided { continue }
+    expect_near(fit, exact_fit else panic("the columns are independent"), least_misfit: 1.0)
   }
 }
 
