@@ -15,9 +15,9 @@ internal type Wholes { size: Size, places: List<Place> }
 
 internal fn Wholes.new() -> Wholes { Wholes { size: 0, places: [] } }
 
-internal fn Wholes.filled_by(size: Size, number_at: fn(Size) -> Integer) -> Wholes {
+internal fn Wholes.of(numbers: [Integer]) -> Wholes {
   var wholes = Wholes()
-  for i in 0..size { wholes.push(number_at(i)) }
+  for number in numbers { wholes.push(number) }
   wholes
 }
 

@@ -19,13 +19,12 @@ test "a dot product is the sum of the numbers' products" {
   right = List.filled_by(rng.below(8), _ => any_number(edit rng))
   var expected = Integer.from_int(0)
   for i in 0..min(left.size, right.size) { expected = expected.add(left[i].mul(right[i])) }
-  expect Wholes.filled_by(left.size, i => left[i]).dot(Wholes.filled_by(right.size, i => right[i]))
-    == expected
+  expect Wholes.of(left).dot(Wholes.of(right)) == expected
 }
 
 test "a long sum of full digits carries into new places" {
   full = Integer.from_int(1).shl(2 * digit_bits).sub_int(1)
   other = full.mul_int(each(1, -1))
-  expect Wholes.filled_by(70_000, _ => full).dot(Wholes.filled_by(70_000, _ => other))
+  expect Wholes.of(List.filled(70_000, full)).dot(Wholes.of(List.filled(70_000, other)))
     == full.mul(other).mul_int(70_000)
 }
