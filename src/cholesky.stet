@@ -1,8 +1,11 @@
 // Checks a covariance's numbers, and finds the triangle that gives it when it's multiplied by its
 // own transpose.
 
+import big { Integer }
 import ./errors { EstimateError, Position }
-import ./grid { Grid }
+import ./fixed { FixedFactor }
+import ./grid { Grid, add_multiple }
+import ./wholes { Wholes }
 import ./wide { Wide, dot, subtract_multiple, wide_epsilon }
 
 // A lower triangle. Each column starts at the diagonal, and may leave out zeros at its end.
@@ -10,7 +13,12 @@ type Triangle = List<List<Wide>>
 
 // The factor's row i is the triangle's, times 2 to the power `shifts[i]`. That leaves each of the
 // triangle's rows with a length near 1, whatever the covariance's scale.
-internal type Factor { triangle: Triangle, internal readonly shifts: List<Int> }
+internal type Factor {
+  triangle: Triangle,
+  internal readonly shifts: List<Int>,
+  // The lower half of what the triangle is a factor of, or none if the triangle is just deviations.
+  covariance: Triangle?,
+}
 
 // The factor of independent errors. Their variances aren't worked out, since they might overflow.
 internal fn Factor.of_deviations(deviations: [F64]) -> Factor fails EstimateError {
@@ -23,6 +31,7 @@ internal fn Factor.of_deviations(deviations: [F64]) -> Factor fails EstimateErro
   Factor {
     triangle: deviations.map(value => [Wide(value.frexp().0)]),
     shifts: deviations.map(value => value.frexp().1),
+    covariance: none,
   }
 }
 
@@ -47,7 +56,7 @@ internal fn Factor.of_covariance(covariance: Grid) -> Factor fails EstimateError
 
   if decompose(less_rounding(means)) is none { fail :not_positive_definite }
   triangle = decompose(means) else fail :not_positive_definite
-  Factor { triangle, shifts }
+  Factor { triangle, shifts, covariance: means }
 }
 
 // The shifts keep the product of two variances from overflowing or underflowing.
@@ -128,6 +137,58 @@ internal fn Factor.whiten(self, edit values: [Wide]) {
     values[j] = known
     subtract_multiple(edit values[j + 1..j + column.size], known, column[1..])
   }
+}
+
+// Does the same to this many places, with none of the triangle's own rounding. `value_at(j, i, p)`
+// is column j's value i, to p places.
+internal fn Factor.whiten_to(
+  self,
+  places: Size,
+  count: Size,
+  value_at: fn(Size, Size, Size) -> Integer,
+) -> List<Wholes> {
+  half = @covariance else {
+    deviations = @triangle.map(column => fixed.of_float(column[0].high, 53))
+    return List.filled_by(count, j => {
+      var column = Wholes()
+      for i, deviation in deviations {
+        column.push(fixed.quotient(value_at(j, i, places + 53), deviation))
+      }
+
+      column
+    })
+  }
+
+  factor = FixedFactor.of(half.size, (i, j) => {
+    Wide { high, low } = half[j][i - j]
+    fixed.of_float(high, 2 * places).add(fixed.of_float(low, 2 * places))
+  }) else panic("the covariance was clearly positive definite in fewer places")
+
+  List.filled_by(count, j => Wholes.of(factor.solve(i => value_at(j, i, 2 * places))))
+}
+
+// The most terms that are added up to whiten one value.
+internal fn Factor.width(self) -> Size { @triangle[0].size }
+
+// The triangle's size times its inverse's, which is the most that whitening can magnify an error
+// by. Deviations each whiten their own value, and magnify nothing.
+internal fn Factor.condition(self) -> F64 {
+  if @covariance is none { return 1.0 }
+
+  // A covariance that was accepted is far enough from singular for plain floats to do here.
+  columns = @triangle.map(column => column.map(value => value.high))
+  var squares = 0.0, inverse_squares = 0.0
+  for k, own in columns {
+    for value in own { squares += value * value }
+    var solved = List.filled_by(own.size, i => if i == 0 { 1.0 } else { 0.0 })
+    for j, column in columns[k..] {
+      known = solved[j] / column[0]
+      inverse_squares += known * known
+      add_multiple(edit solved[j + 1..], -known, column[1..])
+    }
+  }
+
+  (squares * inverse_squares).sqrt()
 }
 
 // As a sum of squares, this can't be negative.

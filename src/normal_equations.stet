@@ -1,0 +1,56 @@
+// Works out a fit to any number of places, from the exact dot products of its whitened columns.
+// Those have twice the columns' places, which makes up for the digits that squaring loses.
+
+import big { Integer }
+import ./estimate { Estimate, Problem, Sizes }
+import ./fixed { FixedFactor }
+import ./wholes { Wholes }
+import ./wide { Wide }
+
+// Returns none if the columns can't be told apart in this many places.
+internal fn estimate_to(problem: Problem, places: Size) -> Estimate? {
+  (unknowns, shifts) = (problem.unknowns(), problem.shifts)
+  columns = problem.noise.whiten_to(
+    places,
+    unknowns + 1,
+    (j, i, wanted) => fixed.of_float(problem.columns[j][i], wanted + problem.power(j, i)),
+  )
+
+  // The factor, and all that's solved with it, have `fine` places. Their products have `finest`.
+  (fine, finest) = (2 * places, 4 * places)
+  factor = try FixedFactor.of(unknowns, (i, j) => columns[i].dot(columns[j]).shl(fine))
+  measured = columns[unknowns]
+  explained = Wholes.of(factor.solve(j => measured.dot(columns[j]).shl(fine)))
+
+  // Rounding can take a misfit of 0 a little below that.
+  misfit = measured.dot(measured).shl(fine).sub(explained.dot(explained)).abs()
+
+  var state = List<Integer>(), variances = List<Integer>(), spreads = List<List<Wide>>()
+  for j in 0..unknowns {
+    numbers = factor.solve(i => fixed.of_float(if i == j { 1.0 } else { 0.0 }, finest))
+    spread = Wholes.of(numbers)
+    state.push(spread.dot(explained))
+    variances.push(spread.dot(spread))
+    spreads.push(numbers.map(number => fixed.to_wide(number, fine + shifts[j])))
+  }
+
+  sizes = Sizes {
+    lengths: columns.map(column => log_of(column.dot(column), fine) / 2.0),
+    state: state.map(value => log_of(value, finest)),
+    deviations: variances.map(variance => log_of(variance, finest) / 2.0),
+    residual: log_of(misfit, finest) / 2.0,
+  }
+
+  Estimate {
+    state: List.filled_by(
+      unknowns,
+      j => fixed.to_wide(state[j], finest + shifts[j] - shifts[unknowns]).rounded(),
+    ),
+    misfit: fixed.to_wide(misfit, finest - 2 * shifts[unknowns]).rounded(),
+    spreads,
+    error: problem.error(sizes, places),
+  }
+}
+
+// The logarithm in base 2 of a number's size, rounded up.
+fn log_of(number: Integer, places: Size) -> F64 { F64(number.magnitude.bit_length() - places) }
