@@ -18,11 +18,14 @@ None.
    times the fitted state have the measurements' dimensions, and a factor times its transpose has the
    covariance's.
 9. I never get rounding noise in place of a factor, distance or fit, and none is refused just for the
-   scale or order of my measurements or unknowns.
+   scale or order of my measurements or unknowns, except at the very edge of a limit in README.md.
 10. Joining never loses, changes or reorders an entry, in its number or its dimension.
+11. A fit that's returned is right to nine digits, for the numbers as given, in its state, its covariance
+    and its misfit. An unknown that's near 0 has those digits beside its deviation, an entry of the
+    covariance beside its two deviations, and a misfit under 1 beside 1.
 
-The owner has accepted two limits on rules 7 and 9. Numbers some 300 powers of ten apart may give wrong
-answers or refusals, and a determinant is never refused, even when it may be only rounding.
+The owner has accepted two limits on rules 7, 9 and 11. Numbers some 300 powers of ten apart may give
+wrong answers or refusals, and a determinant is never refused, even when it may be only rounding.
 
 ## Other rules that a user would notice
 - Only the ratios of rows to columns matter, so `row_dimensions` and `column_dimensions` are scaled to
@@ -49,7 +52,8 @@ answers or refusals, and a determinant is never refused, even when it may be onl
 - A fit compares every measurement with its deviation before it compares any with the slopes. There,
   measurement 0 sets the state's dimensions, and the first that disagrees with it is named.
 - A slope that isn't finite is named before a measurement that isn't.
-- `:undecided` also covers a state that's decided, but can't be found to nine digits.
+- `:undecided` also covers a state that's decided, but would take too long to find to nine digits.
+- A number in a fit that's smaller than the bound on its own error is returned as 0.
 - An answer that's too small for a float becomes 0, and isn't refused.
 - A fit is returned even if very precise measurements have slopes that differ only by rounding, so long
   as other measurements keep the columns apart. It's right for the numbers as given.

@@ -114,12 +114,6 @@ fn Basis.add(edit self, take mixture: Mixture, row: Size) {
   @mixtures.push(mixture)
 }
 
-// What's left of column j, once enough of the mixtures is taken away to make it 0 in their rows.
-internal fn Basis.remainder_of(self, columns: [List<F64>], j: Size) -> Mixture fails EstimateError {
-  // The first pass takes on the mixtures' own errors. The second takes away too little to do that.
-  @cleared(columns, @cleared(columns, column_alone(columns, j).weights).weights)
-}
-
 // Mixes the columns, and then takes away enough of each of the basis's mixtures to leave 0 in its
 // row.
 fn Basis.cleared(self, columns: [List<F64>], weights: [Wide]) -> Mixture fails EstimateError {
@@ -144,15 +138,6 @@ fn Basis.cleared(self, columns: [List<F64>], weights: [Wide]) -> Mixture fails E
   }
 
   mixture
-}
-
-// Does the same for a finished mixture's weights, where rounding could swamp the variance of an
-// unknown that precise rows decide. It mustn't be done any earlier, since the weights' errors
-// cancel each other when the columns are mixed.
-internal fn Basis.tidy(self, picked: [List<F64>], edit mixture: Mixture) fails EstimateError {
-  for j, error in @weight_errors(picked, mixture) {
-    drop_if_under(edit mixture.weights[j], 2.0 * error.measured + error.unavoidable)
-  }
 }
 
 // How far a weight may be off, going by what its mixture misses the picked rows by, and how far

@@ -1,43 +1,36 @@
-// The numbers of a fit.
+// The numbers of a fit. It's worked out in more and more digits, until its error is known to be
+// small.
 
-import ./basis { Basis, Mixture }
+import ./basis { Basis }
 import ./cholesky { Factor }
 import ./errors { EstimateError }
+import ./estimate { Estimate, Problem }
+import ./gram_schmidt { estimate_quickly }
 import ./grid { Grid }
-import ./independence { are_clearly_independent, stays_invertible }
-import ./wide { Wide, dot, wide_epsilon }
+import ./independence { are_clearly_independent }
+import ./normal_equations { estimate_to }
+import ./wide { dot, wide_places }
 
 internal data Solution { state: List<F64>, misfit: F64, covariance: Grid }
 
-internal fn solve(slopes: Grid, measurements: [F64], noise: Factor) -> Solution
+internal fn solve(slopes: Grid, measurements: [F64], take noise: Factor) -> Solution
     fails EstimateError {
   require slopes.height == measurements.size
   claim if fails EstimateError(e) { e.fault() == :other_numbers }
 
   if slopes.find_not_finite() is some(at) { fail :slope_not_finite(at) }
   cholesky.check_finite(measurements)
-  unknowns = slopes.width
-  if measurements.size < unknowns { fail :undecided }
+  if measurements.size < slopes.width { fail :undecided }
 
-  // The measurements are one more column. What the others can't cancel of it is the misfit.
-  var columns = List<List<F64>>(), shifts = List<Int>()
-  for j in 0..=unknowns {
-    column = List.filled_by(slopes.height, i => if j < unknowns {
-      slopes.at(i, j)
-    } else {
-      measurements[i]
-    })
+  problem = Problem(slopes, measurements, noise)
+  columns = List.filled_by(
+    slopes.width,
+    j => List.filled_by(slopes.height, i => slopes.at(i, j).ldexp(problem.power(j, i))),
+  )
+  if not are_clearly_independent(columns, Basis.of(columns)) { fail :undecided }
 
-    (scaled, shift) = in_deviations(column, noise)
-    columns.push(scaled)
-    shifts.push(shift)
-  }
-
-  basis = deciding_basis(columns[..unknowns])
-  var mixtures = basis.mixtures + [basis.remainder_of(columns, unknowns)]
-  picked = basis.picked_from(columns)
-  for edit mixture in mixtures { basis.tidy(picked, edit mixture) }
-  solution = read_solution(orthogonalized(mixtures, noise), shifts)
+  most_places = affordable_places(slopes.height, slopes.width)
+  solution = read_solution(accurate_estimate(problem, most_places) else fail :undecided)
   if not (solution.state.all(value => value.is_finite())
       and solution.misfit.is_finite()
       and solution.covariance.is_finite()) {
@@ -47,68 +40,55 @@ internal fn solve(slopes: Grid, measurements: [F64], noise: Factor) -> Solution
   solution
 }
 
-// Divides each value by about its deviation, and all of them by 2 to the power that's returned,
-// which brings the largest near 1. Powers of two round nothing, so rows that were parallel still
-// are.
-fn in_deviations(values: [F64], noise: Factor) -> (List<F64>, Int) {
-  var largest: Int? = none
-  for i, value in values {
-    power = value.frexp().1 - noise.shifts[i]
-    if value != 0.0 { largest = max(power, largest else power) }
-  }
-
-  shift = largest else 0
-  (List.filled_by(values.size, i => values[i].ldexp(-noise.shifts[i] - shift)), shift)
+// The work grows with the measurements, times the square of the unknowns, times the square of the
+// places. This allows 1000 of each 400 digits, which can take ten minutes.
+fn affordable_places(measurements: Size, unknowns: Size) -> Size {
+  digits = 1.3e7 / (F64(measurements).sqrt() * F64(unknowns))
+  (digits * 10.0.log2()).to_int() else panic("there's a measurement and an unknown")
 }
 
-fn deciding_basis(columns: [List<F64>]) -> Basis fails EstimateError {
-  basis = Basis.of(columns)
-  if not are_clearly_independent(columns, basis) { fail :undecided }
+// An estimate's error has to be under 2 to this power, which is about 4e-15.
+const tolerance = -48.0
 
-  // Other rows may have shown that. But these are the ones that are used, and the work on them has
-  // to leave nine digits.
-  if not stays_invertible(columns, basis, 1e9 * wide_epsilon) { fail :undecided }
-  basis
-}
+// Each bound is itself an estimate, so this many more places are taken than the last one calls for.
+const spare_places = 8
 
-// Whitens the mixtures, and takes from each what it has in common with those before it. All but the
-// last are left with a length of 1. This is the modified Gram-Schmidt process.
-fn orthogonalized(take mixtures: List<Mixture>, noise: Factor) -> List<Mixture> {
-  for edit mixture in mixtures { noise.whiten(edit mixture.values) }
-  for k in 0..mixtures.size - 1 {
-    mixtures[k].divide(dot(mixtures[k].values, mixtures[k].values).sqrt())
-    for later in k + 1..mixtures.size {
-      mixtures.edit_two(
-        later,
-        k,
-        (mixture, unit) => mixture.subtract(dot(mixture.values, unit.values), unit),
-      )
+fn accurate_estimate(problem: Problem, most_places: Size) -> Estimate? {
+  var places: Size = wide_places, latest = estimate_quickly(problem)
+  loop {
+    // If the covariance may have no right digits, neither may the bound, so this is only a guess.
+    var wanted = 2 * places
+    if latest is some(found) {
+      missing = max(found.error.covariance, found.error.state) - tolerance
+      if missing <= 0.0 { return found }
+      if found.error.covariance < 0.0 {
+        wanted = places + spare_places + (missing.to_int() else panic("the bound is finite"))
+      }
     }
-  }
 
-  mixtures
+    if places >= most_places { return none }
+    places = min(wanted, most_places)
+    latest = estimate_to(problem, places)
+  }
 }
 
-// The last mixture is the measurements minus the slopes times the state. Each of the others'
-// weights is an independent way for the state to be off by one deviation.
-fn read_solution(mixtures: [Mixture], shifts: [Int]) -> Solution {
-  unknowns = mixtures.size - 1
-  Mixture { weights, values } = mixtures[unknowns]
-  state = List.filled_by(
-    unknowns,
-    j => weights[j].negated().shifted(shifts[unknowns] - shifts[j]).rounded(),
-  )
-
-  // The shifts are undone before anything is squared, so that only the answer can overflow.
-  residuals = values.map(value => value.shifted(shifts[unknowns]))
-  errors = List.filled_by(
-    unknowns,
-    j => mixtures[..unknowns].map(unit => unit.weights[j].shifted(-shifts[j])),
-  )
-  half = List.filled_by(unknowns, i => errors[..=i].map(other => dot(errors[i], other).rounded()))
+fn read_solution(found: Estimate) -> Solution {
+  Estimate { state, misfit, spreads, error } = found
+  half =
+    List.filled_by(state.size, i => spreads[..=i].map(other => dot(spreads[i], other).rounded()))
+  deviations = List.filled_by(state.size, j => half[j][j].sqrt())
+  (state_error, covariance_error) = (error.state.exp2(), error.covariance.exp2())
   Solution {
-    state,
-    misfit: dot(residuals, residuals).rounded(),
-    covariance: Grid.filled_by(unknowns, unknowns, (i, j) => half[max(i, j)][min(i, j)]),
+    state: List.filled_by(state.size, j => unless_under(state[j], state_error * deviations[j])),
+    misfit: unless_under(misfit, state_error * state_error),
+    covariance: Grid.filled_by(state.size, state.size, (row, column) => {
+      (i, j) = (max(row, column), min(row, column))
+      unless_under(half[i][j], covariance_error * deviations[i] * deviations[j])
+    }),
   }
+}
+
+// A number that may be nothing but rounding reads better as 0, as a perfect fit's misfit does.
+fn unless_under(value: F64, error: F64) -> F64 {
+  if value.abs() < error { 0.0 } else { value }
 }

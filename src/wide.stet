@@ -5,8 +5,9 @@
 // leaves `high` infinite or NaN.
 internal data Wide { high: F64, low: F64 }
 
-// An operation is off by about this much of its operands' sizes.
-internal const wide_epsilon: F64 = F64.epsilon() * F64.epsilon()
+// An operation is off by about `wide_epsilon` of its operands' sizes.
+internal const wide_places = 104
+internal const wide_epsilon: F64 = 1.0.ldexp(-wide_places)
 
 internal fn Wide.new(value: F64) -> Wide { Wide { high: value, low: 0.0 } }
 

@@ -184,10 +184,15 @@ test "precise measurements whose slopes differ by rounding don't hide the others
   expect_near(plain(slopes).fit(plain_vector([1.0, 3.0, 2.0]), :deviations(deviations)), expected)
 }
 
-test "a fit that can't be found to nine digits is refused" {
-  // The first two rows are parallel to 24 digits, and outweigh the last by more than that.
-  slopes = plain([[1e12, 1e12 + 1.0], [1e12 - 1.0, 1e12], [1.0, 0.0]])
-  measurements = plain_vector([1.0, 1.0, 1.0])
-  expect slopes.fit(measurements, :deviations(plain_vector([1e-20, 1e-20, 1.0]))) fails :undecided
-  _ = slopes.fit(measurements, :deviations(plain_vector([1e-10, 1e-10, 1.0])))
+test "a fit is right even if its most precise slopes are parallel to 24 digits" {
+  precise = 1.0.ldexp(each(-34, -67))
+  problem = Problem {
+    slopes: [[1e12, 1e12 + 1.0], [1e12 - 1.0, 1e12], [1.0, 0.0]],
+    measurements: [1.0, 1.0, 1.0],
+    deviations: [precise, precise, 1.0],
+  }
+
+  var rng = random.new(1)
+  (noise, expected) = problem.with_noise(false, edit rng)
+  expect_near(problem.fit(noise), expected else panic("the columns are independent"))
 }
