@@ -44,6 +44,29 @@ test "the last measurement of a growing quantity isn't ignored" {
   expect_last_row_counts(factor, steps)
 }
 
+test "a growing quantity isn't refused for its last measurement" {
+  (factor, steps) = each((2.0, 75), (10.0, 24), (1000.0, 10), (1000.0, 16), (1000.0, 50))
+  expect_last_row_counts(factor, steps)
+}
+
+test "a fit isn't refused for the order of its rows" {
+  fit = Rows {
+    slopes: [
+      [0.0, 0.0, 0.0, -1.0],
+      [1.0, -1.0, 1e16, 0.0],
+      [0.0, -1.0, 1e-16, 1e16],
+      [1.0, 1e-16, 1e16, -1.0],
+      [0.0, 0.0, 0.0, 1.0],
+      [0.0, 1.0, 0.0, 0.0],
+    ],
+    measurements: [0.0; 6],
+    deviations: [1.0; 6],
+  }.fit_in(each(all_orders(6)))
+
+  expect fit.state.values() == [0.0; 4]
+  expect is_right(variance(fit, 1), 5.0 / 7.0) and is_right(variance(fit, 3), 3.0 / 7.0)
+}
+
 test "an unknown isn't called precise because a rough measurement's slope is tiny" {
   e = 6e-17
   fit = Rows {
