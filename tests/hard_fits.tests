@@ -137,14 +137,41 @@ fn canceling_problem(edit rng: random.Rng) -> Problem {
   }
 }
 
-test "a fit that's returned is right, however many digits cancel" {
+test "a fit whose rows include a triangle is answered rightly, however many digits cancel" {
   is_correlated = each(false, true)
   var rng = random.new(each(1..=10))
   for _ in 0..10 {
     problem = canceling_problem(edit rng).rearranged(edit rng)
     (noise, exact_fit) = problem.with_noise(is_correlated, edit rng)
-    fit = problem.fit(noise) catch :undecided { continue }
-    expect_near(fit, exact_fit else panic("the columns are independent"), least_misfit: 1.0)
+    expect_near(
+      problem.fit(noise),
+      exact_fit else panic("the columns are independent"),
+      least_misfit: 1.0,
+    )
+  }
+}
+
+test "no order, scale or further measurement gets a long chain refused" {
+  (steps, growth) = each((4, 1e16), (12, 1e6), (40, 50.0))
+  var rng = random.new(each(1..=20))
+  var slopes = List.filled_by(steps, i => List.filled_by(steps, j => {
+    [1.0, growth * (rng.float() - 0.5), 1.0].get(i - j) else 0.0
+  }))
+
+  for _ in 0..3 {
+    var row = copy slopes[steps - 1 - rng.below(3)]
+    row[rng.below(steps)] += 1.0
+    slopes.push(row)
+
+    // The chain starts from 0 and stays there, so all of its measurements are 0.
+    problem = Problem {
+      measurements: slopes.map(_ => 0.0),
+      deviations: slopes.map(_ => any_unit(edit rng)),
+      slopes,
+    }.rearranged(edit rng)
+
+    expect problem.fit(:deviations(plain_vector(problem.deviations))).state.values()
+      == List.filled(steps, 0.0)
   }
 }
 
