@@ -1,204 +1,124 @@
-// Picks one row for each unknown, and rewrites the other rows in terms of those.
+// Picks one row for each column, as far from dependent as they can be, and inverts those rows in 32
+// digits.
 //
-// Columns can be nearly parallel, as with timestamps, or be swamped by a few precise rows. Mixed so
-// that each is 1 in its own picked row, 0 in the other picked rows and never over 2, they're far
-// from parallel, and least squares on them is easy.
+// It starts from stand-ins, which are the rows of a tiny multiple of the identity. Then it
+// exchanges one row at a time, for as long as that makes the picked rows' determinant larger. So a
+// pivot that has canceled is never used. A stand-in is kept in its place, and the inverse still
+// shows which columns need a larger scale.
 
-import ./errors { EstimateError }
-import ./wide { Wide, subtract_multiple, wide_epsilon }
+import ./wide { Wide, largest_size, subtract_multiple }
 
-// A sum of columns, each times its weight. Any columns beyond the weights are left out.
-internal data Mixture { weights: List<Wide>, values: List<Wide> }
+// This is about 1e-27, which is safely above the rounding.
+const stand_in_size: F64 = 1.0.ldexp(-90)
 
-internal fn Mixture.subtract(edit self, factor: Wide, other: Mixture) {
-  subtract_multiple(edit @weights[..other.weights.size], factor, other.weights)
-  subtract_multiple(edit @values, factor, other.values)
+// An exchange has to multiply the determinant by more than this. It's near 1, so that the order of
+// the rows hardly changes how good the pick is.
+const least_gain = 1.05
+
+// Few bases take over three exchanges for each column. Rounding mustn't keep them going, and a pick
+// that's cut short is just a poorer one.
+const most_exchanges = 100
+
+type Row = given(Size) | stand_in(Size)
+
+type Exchanges {
+  // Each given row counts as if it were multiplied by this, which makes its sizes add up to 1. Then
+  // a row that cancels less is picked, precise or not.
+  evening: List<F64>,
+  picked: List<Row>,
+  others: List<Row>,
+  // The row `others[i]` is the sum of each row `picked[k]`, times `shares[k][i]`.
+  shares: List<List<Wide>>,
 }
 
-internal fn Mixture.divide(edit self, divisor: Wide) {
-  for edit weight in @weights { weight = weight.per(divisor) }
-  for edit value in @values { value = value.per(divisor) }
+internal data Basis {
+  // Each is none if a stand-in was kept.
+  rows: List<Size?>,
+  // Its row j is for column j, and its column k for `rows[k]`.
+  inverse: List<List<Wide>>,
 }
 
-// Returns how far the weights are from making this row's value out of its numbers, and the sum of
-// their terms' sizes.
-internal fn Mixture.check_row(self, row: Size, numbers: [F64]) -> (F64, F64) {
-  var miss = @values[row], size = 0.0
-  for j, weight in @weights {
-    term = weight.times(Wide(numbers[j]))
-    miss = miss.minus(term)
-    size += term.high.abs()
+// Each row's largest number should be near 1, or 0.
+internal fn Basis.of(columns: [List<F64>]) -> Basis {
+  var exchanges = Exchanges.new(columns)
+  for _ in 0..most_exchanges * columns.size {
+    k = exchanges.next_to_leave() else break
+    i = exchanges.shares[k].find_max_by(share => share.high.abs()) else panic("a column has a row")
+    exchanges.exchange(k, i)
   }
 
-  (miss.high.abs(), size)
-}
-
-// Mixture k is 1 in the row `rows[k]`, and the others are 0 there.
-internal data Basis { rows: List<Size>, mixtures: List<Mixture> }
-
-// The numbers in each of the picked rows.
-internal fn Basis.picked_from(self, columns: [List<F64>]) -> List<List<F64>> {
-  @rows.map(row => columns.map(column => column[row]))
-}
-
-// Each change of a row doubles the picked rows' determinant, so only rounding could keep the
-// changes going. A few sweeps are usually enough.
-const most_sweeps = 64
-
-// Fails as `:undecided` if the columns are dependent, to the 30 or so digits that are kept.
-internal fn Basis.of(columns: [List<F64>]) -> Basis fails EstimateError {
-  var basis = first_basis(columns)
-
-  // The last sweep changes no row, so each mixture is left as it was freshly worked out.
-  for _ in 0..most_sweeps {
-    var is_settled = true
-    for _ in 0..columns.size {
-      if basis.pick_oldest_again(columns) { is_settled = false }
-    }
-
-    if is_settled and basis.is_accurate(columns) { return basis }
-  }
-
-  fail :undecided
-}
-
-// Takes the largest value that's left each time, which is known as complete pivoting. If the
-// columns were taken in order, a later one could double at every step.
-fn first_basis(columns: [List<F64>]) -> Basis fails EstimateError {
-  var basis = Basis { rows: [], mixtures: [] }
-  var pending = List.filled_by(columns.size, j => column_alone(columns, j))
-  while pending.find_max_by(mixture => largest_size(mixture.values)) is some(next) {
-    mixture = basis.cleared(columns, pending.remove(next).weights)
-    row = largest_row(mixture.values)
-    basis.add(mixture, row)
-    newest = basis.mixtures[basis.mixtures.size - 1]
-    for edit other in pending { other.subtract(other.values[row], newest) }
-  }
-
-  basis
-}
-
-fn column_alone(columns: [List<F64>], j: Size) -> Mixture {
-  Mixture {
-    weights: List.filled_by(columns.size, k => Wide(if k == j { 1.0 } else { 0.0 })),
-    values: columns[j].map(value => Wide(value)),
+  Basis {
+    rows: exchanges.picked.map(row => if row is :given(i) { some(i) } else { none }),
+    inverse: exchanges.inverse(),
   }
 }
 
-fn largest_size(numbers: [Wide]) -> F64 {
-  var largest = 0.0
-  for number in numbers { largest = max(largest, number.high.abs()) }
-  largest
-}
-
-// Returns true if the mixture's row was changed.
-fn Basis.pick_oldest_again(edit self, columns: [List<F64>]) -> Bool fails EstimateError {
-  (row, oldest) = (@rows.remove(0), @mixtures.remove(0))
-  mixture = @cleared(columns, oldest.weights)
-  largest = largest_row(mixture.values)
-  is_better = mixture.values[largest].high.abs() > 2.0 * mixture.values[row].high.abs()
-  @add(mixture, if is_better { largest } else { row })
-  is_better
-}
-
-fn largest_row(values: [Wide]) -> Size fails EstimateError {
-  row = values.find_max_by(value => value.high.abs()) else panic("a column has a row")
-  if values[row].high == 0.0 { fail :undecided }
-  row
-}
-
-fn Basis.add(edit self, take mixture: Mixture, row: Size) {
-  mixture.divide(mixture.values[row])
-  for edit other in @mixtures { other.subtract(other.values[row], mixture) }
-  @rows.push(row)
-  @mixtures.push(mixture)
-}
-
-// Mixes the columns, and then takes away enough of each of the basis's mixtures to leave 0 in its
-// row.
-fn Basis.cleared(self, columns: [List<F64>], weights: [Wide]) -> Mixture fails EstimateError {
+fn Exchanges.new(columns: [List<F64>]) -> Exchanges {
   height = columns[0].size
-  var mixture = Mixture { weights: copy weights, values: List.filled(height, Wide(0.0)) }
-  var own_sizes = List.filled(height, 0.0)
-  for j, weight in weights {
-    add_column(edit mixture.values, edit own_sizes, weight, columns[j])
-  }
+  evening = List.filled_by(height, i => {
+    total = columns.sum(column => column[i].abs())
+    if total == 0.0 { 1.0 } else { 1.0 / total }
+  })
 
-  // These are what the values would be if none of their terms canceled.
-  var sizes = copy own_sizes
-  for k, other in @mixtures {
-    mixture.subtract(mixture.values[@rows[k]], other)
-    for i, value in other.values { sizes[i] += own_sizes[@rows[k]] * value.high.abs() }
+  Exchanges {
+    picked: List.filled_by(columns.size, j => Row.stand_in(j)),
+    others: List.filled_by(height, i => Row.given(i)),
+    shares: columns.map(column => {
+      List.filled_by(height, i => Wide(column[i]).times(Wide(evening[i] / stand_in_size)))
+    }),
+    evening,
   }
-
-  // A precise row that repeats what others say should cancel to 0. Any rounding that was left in it
-  // would count as a measurement, and could outweigh the real ones.
-  for i, size in sizes {
-    drop_if_under(edit mixture.values[i], rounding_in(weights) * size)
-  }
-
-  mixture
 }
 
-// How far a weight may be off, going by what its mixture misses the picked rows by, and how far
-// rounding alone could put it.
-data WeightError { measured: F64 = 0.0, unavoidable: F64 = 0.0 }
+// A poor choice is undone before any more stand-ins leave, since the shares could otherwise double
+// at every step.
+fn Exchanges.next_to_leave(self) -> Size? {
+  var best: Size? = none, to_beat = least_gain
+  for k, row in @picked {
+    gain = largest_size(@shares[k])
+    if gain > 2.0 and row is :given(_) { return k }
+    if gain > to_beat { (best, to_beat) = (k, gain) }
+  }
 
-fn Basis.weight_errors(self, picked: [List<F64>], mixture: Mixture) -> List<WeightError> {
-  var errors = List.filled(mixture.weights.size, WeightError {})
-  for k, row in @rows {
-    (miss, size) = mixture.check_row(row, picked[k])
-    rounding = rounding_in(mixture.weights) * size
-    for j, weight in @mixtures[k].weights {
-      errors[j].measured += miss * weight.high.abs()
-      errors[j].unavoidable += rounding * weight.high.abs()
+  best
+}
+
+fn Exchanges.exchange(edit self, k: Size, i: Size) {
+  swap(edit @picked[k], edit @others[i])
+  reciprocal = Wide(1.0).per(replace(edit @shares[k][i], Wide(1.0)))
+  for edit share in @shares[k] { share = share.times(reciprocal) }
+  for other in 0..@shares.size {
+    if other == k { continue }
+    @shares.edit_two(other, k, (shares, known) => {
+      multiple = replace(edit shares[i], Wide(0.0))
+      subtract_multiple(edit shares, multiple, known)
+    })
+  }
+}
+
+// The stand-ins are a multiple of the identity, so their shares are that multiple of the inverse.
+fn Exchanges.inverse(self) -> List<List<Wide>> {
+  size = @picked.size
+  var inverse = List.filled(size, List.filled(size, Wide(0.0)))
+  for k, row in @picked {
+    if row is :stand_in(j) { inverse[j][k] = Wide(1.0 / stand_in_size) }
+  }
+
+  scales = @picked.map(row => Wide(@evening_of(row) / stand_in_size))
+  for i, row in @others {
+    if row is :stand_in(j) {
+      inverse[j] = List.filled_by(size, k => @shares[k][i].times(scales[k]))
     }
   }
 
-  errors
+  inverse
 }
 
-// Whether every weight is as near as rounding allows, or its error is nothing beside its unknown's
-// other weights. If the first rows were poor, changing them cancels most of the weights' digits,
-// and each sweep brings some back.
-fn Basis.is_accurate(self, columns: [List<F64>]) -> Bool {
-  (picked, uncertainties) = (@picked_from(columns), @uncertainties())
-  for mixture in @mixtures {
-    for j, error in @weight_errors(picked, mixture) {
-      if not (error.measured <= error.unavoidable + wide_epsilon * uncertainties[j]) {
-        return false
-      }
-    }
-  }
-
-  true
+fn Exchanges.evening_of(self, row: Row) -> F64 {
+  if row is :given(i) { @evening[i] } else { 1.0 }
 }
 
 // How far each unknown could move if each picked row's measurement moved by 1.
 internal fn Basis.uncertainties(self) -> List<F64> {
-  var totals = List.filled(@rows.size, 0.0)
-  for mixture in @mixtures {
-    for j, weight in mixture.weights { totals[j] += weight.high.abs() }
-  }
-
-  totals
-}
-
-// The most that rounding changes a sum with these weights, as a share of its terms' sizes.
-fn rounding_in(weights: [Wide]) -> F64 { 4.0 * F64(weights.size) * wide_epsilon }
-
-fn drop_if_under(edit number: Wide, error: F64) fails EstimateError {
-  if not error.is_finite() { fail :overflow }
-  if number.high.abs() <= error { number = Wide(0.0) }
-}
-
-simd fn add_column(edit totals: [Wide], edit sizes: [F64], weight: Wide, column: [F64]) {
-  require totals.size == column.size, sizes.size == column.size
-
-  if weight.high == 0.0 { return }
-  for i, value in column {
-    term = weight.times(Wide(value))
-    totals[i] = totals[i].plus(term)
-    sizes[i] += term.high.abs()
-  }
+  @inverse.map(row => row.sum(weight => weight.high.abs()))
 }

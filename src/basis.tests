@@ -1,41 +1,55 @@
 import random
 
-fn rounded(numbers: [Wide]) -> List<F64> { numbers.map(number => number.rounded()) }
-
-test "a line through timestamps is rewritten in terms of its ends" {
-  basis = Basis.of([List.filled(5, 1.0), List.filled_by(5, k => 1.8e9 + F64(k))])
-  expect basis.rows == [4, 0]
-  expect rounded(basis.mixtures[1].values) == [1.0, 0.75, 0.5, 0.25, 0.0]
-  expect rounded(basis.mixtures[0].values) == [0.0, 0.25, 0.5, 0.75, 1.0]
-  expect rounded(basis.mixtures[0].weights) == [-4.5e8, 0.25]
+fn expect_inverts(columns: [List<F64>], basis: Basis) {
+  for k, picked in basis.rows {
+    row = picked else panic("a stand-in was kept")
+    for n, value in shares_of(columns, basis, row) {
+      expect value.minus(Wide(if n == k { 1.0 } else { 0.0 })).high.abs() < 1e-18
+    }
+  }
 }
 
-test "a huge row that repeats another leaves nothing behind" {
-  huge = 1.0.ldexp(200)
-  basis = Basis.of([[21.0 * huge, 9.0 * huge, 1.0], [49.0 * huge, 21.0 * huge, 0.0]])
-  expect basis.rows == [0, 2]
-  expect rounded(basis.mixtures[1].values) == [0.0, 0.0, 1.0]
+// How much of each picked row it takes to make this one.
+fn shares_of(columns: [List<F64>], basis: Basis, row: Size) -> List<Wide> {
+  List.filled_by(
+    columns.size,
+    k => wide.dot(
+      columns.map(column => Wide(column[row])),
+      basis.inverse.map(weights => weights[k]),
+    ),
+  )
 }
 
-expect Basis.of([[3.0, 6.0, 21.0], [1.0, 2.0, 7.0]]) fails :undecided
-expect Basis.of([[1.0, 2.0], [0.0, 0.0]]) fails :undecided
-expect Basis.of([[1.0], [2.0]]) fails :undecided
-expect Basis.of([[1.0, 0.0], [1.0, 1e-310]]) fails :overflow
+test "the ends of a line through timestamps are picked" {
+  columns: List<List<F64>> = [
+    List.filled(5, 1.0),
+    List.filled_by(5, k => (1.8e9 + F64(k)).ldexp(-31)),
+  ]
+  basis = Basis.of(columns)
+  expect basis.rows.has(0) and basis.rows.has(4)
+  expect_inverts(columns, basis)
+}
 
-// This is past a float's range: the second pivot would be 1e-400.
-expect Basis.of([[1e-200, 0.0], [1.0, 1e-200]]) fails :undecided
+test "a row that repeats another isn't picked, however little the others add" {
+  basis = Basis.of([[21.0 / 64.0, 9.0 / 32.0, 0.75], [49.0 / 64.0, 21.0 / 32.0, 1.75 + 1e-15]])
+  expect basis.rows.has(2) and not basis.rows.has(none)
+}
 
-test "a basis whose weights have lost digits isn't accurate until they're worked out again" {
-  columns: List<List<F64>> = [[3.0, 1.0, 2.0], [1.0, 7.0, 1.0]]
-  var basis = Basis.of(columns)
-  expect basis.is_accurate(columns)
-  basis.mixtures[0].weights[1].low += 1e-25
-  expect not basis.is_accurate(columns)
-  expect not basis.pick_oldest_again(columns) and basis.is_accurate(columns)
+test "a stand-in is kept if the columns are dependent, or too nearly so at this scale" {
+  columns: List<List<F64>> = each(
+    [[0.75, 0.375, 0.9375], [0.25, 0.125, 0.3125]],
+    [[1.0, 0.5], [0.0, 0.0]],
+    [[1.0], [0.5]],
+    [[1.0, 1.0], [0.0, 1e-310]],
+  )
+
+  basis = Basis.of(columns)
+  expect basis.rows.count(row => row is none) == 1
+  expect basis.uncertainties()[1] > 1e26
 }
 
 test "rows are picked again if the first choice leaves large values" {
-  // The first 30 rows are picked first, and make the last one's values grow to 2^28.
+  // If the first 30 rows were kept, the last one's shares would grow to 2^28.
   columns = List.filled_by(30, j => List.filled_by(31, i => if i == j {
     1.0
   } else if i > j {
@@ -46,26 +60,22 @@ test "rows are picked again if the first choice leaves large values" {
 
   basis = Basis.of(columns)
   expect basis.rows.has(30)
-  expect basis.mixtures.all(mixture => mixture.values.all(value => value.high.abs() <= 2.0))
+  expect basis.uncertainties().all(uncertainty => uncertainty < 4.0)
+  expect_inverts(columns, basis)
 }
 
-test "each mixture is what its weights make, and is 1 in its own row and 0 in the others'" {
+test "the picked rows are inverted, and no other row would be much better" {
   var rng = random.new(each(1..=50))
   width = 1 + rng.below(6)
-  scales = List.filled_by(width + rng.below(6), _ => 10.0.pow(10.0 * rng.float()))
-  columns = List.filled_by(width, _ => scales.map(scale => scale * (rng.float() - 0.5)))
+  height = width + rng.below(6)
+  columns = List.filled_by(width, _ => List.filled_by(height, _ => rng.float() - 0.5))
+  sizes = List.filled_by(height, i => columns.sum(column => column[i].abs()))
   basis = Basis.of(columns)
-  for k, mixture in basis.mixtures {
-    for n, row in basis.rows {
-      expect mixture.values[row] == Wide(if n == k { 1.0 } else { 0.0 })
-    }
-
-    for i, value in mixture.values {
-      expect value.high.abs() <= 2.0
-      expect wide.dot(mixture.weights, columns.map(column => Wide(column[i])))
-          .minus(value).high
-          .abs()
-        < 1e-18
+  expect_inverts(columns, basis)
+  for i in 0..height {
+    for k, share in shares_of(columns, basis, i) {
+      expect share.high.abs() * sizes[basis.rows[k] else panic("it's given")]
+        <= least_gain * sizes[i]
     }
   }
 }

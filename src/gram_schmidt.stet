@@ -1,8 +1,20 @@
 // Works out a fit in 32 digits, which is enough for nearly all of them.
 
-import ./basis { Mixture }
 import ./estimate { Estimate, Problem, Sizes }
-import ./wide { Wide, dot, wide_places }
+import ./wide { Wide, dot, subtract_multiple, wide_places }
+
+// A sum of columns, each times its weight. Any columns beyond the weights are left out.
+data Mixture { weights: List<Wide>, values: List<Wide> }
+
+fn Mixture.subtract(edit self, factor: Wide, other: Mixture) {
+  subtract_multiple(edit @weights[..other.weights.size], factor, other.weights)
+  subtract_multiple(edit @values, factor, other.values)
+}
+
+fn Mixture.divide(edit self, divisor: Wide) {
+  for edit weight in @weights { weight = weight.per(divisor) }
+  for edit value in @values { value = value.per(divisor) }
+}
 
 // Returns none if the columns can't be told apart in that many digits.
 internal fn estimate_quickly(problem: Problem) -> Estimate? {

@@ -1,42 +1,108 @@
 // Decides whether rounding could be all that keeps some columns from being dependent. It couldn't,
 // if some square of their rows stays invertible however each of its numbers is rounded.
+//
+// Any such square is well conditioned at the right scale, but at another it can cancel in any
+// number of digits. So each attempt scales the columns by how uncertain the last one left their
+// unknowns.
 
 import ./basis { Basis }
 import ./grid { add_multiple }
+import ./wide { Wide, largest_size, subtract_multiple }
 
-// Rows that were picked for their precision may be nearly parallel while others aren't, so rows are
-// picked again a few times. Each time can overcome a lead of some 15 powers of ten.
-const most_attempts = 8
+// An attempt brings the scale 12 to 27 powers of ten nearer, and a float's whole range is 632.
+// Nearly all columns are settled, one way or the other, in the first two.
+const most_attempts = 50
 
-// The basis has to be one of these columns.
-internal fn are_clearly_independent(columns: [List<F64>], basis: Basis) -> Bool {
-  // Each slope may be off by this share of its size, as one that was added up from the others is.
-  rounding = 4.0 * F64(columns.size) * F64.epsilon()
-  if stays_invertible(columns, basis, rounding) { return true }
+// If an unknown is more uncertain than this, the inverse may have fewer than 12 of its 32 digits.
+const most_uncertainty = 1e19
 
-  var latest = copy basis
-  for _ in 1..most_attempts {
-    even = with_even_rows(columns, latest)
-    latest = Basis.of(even) catch _ { return false }
-    if stays_invertible(even, latest, rounding) { return true }
+// Each number may be off by the share `rounding` of its size. The search starts with column j
+// multiplied by 2 to the power `column_shifts[j]`.
+internal fn are_clearly_independent(
+  columns: [List<F64>],
+  take column_shifts: List<Int>,
+  rounding: F64,
+) -> Bool {
+  for attempt in 1..=most_attempts {
+    row_shifts = evening_shifts(columns, column_shifts)
+    even = List.filled_by(columns.size, j => List.filled_by(row_shifts.size, i => {
+      columns[j][i].ldexp(row_shifts[i] + column_shifts[j])
+    }))
+
+    basis = Basis.of(even)
+    uncertainties = basis.uncertainties()
+    if uncertainties.all(uncertainty => uncertainty < most_uncertainty) {
+      product = Product.of(even, basis)
+      if product.stays_invertible(rounding) { return true }
+
+      // No other rows could do better, if these are all there are.
+      if row_shifts.size == columns.size and product.fails_at_any_scale(rounding) { return false }
+    }
+
+    if cancels_within(even, basis, rounding) { return false }
+
+    // Once the columns all move about alike, another attempt would only pick among much the same
+    // rows.
+    moves = uncertainties.map(uncertainty => uncertainty.frexp().1)
+    if attempt >= 4 and moves.all(move => (move - moves[0]).abs() <= 2) { return false }
+    for j, move in moves { column_shifts[j] += move }
   }
 
   false
 }
 
-// Whether the basis's rows stay invertible if each number changes by this share of its size.
-//
-// Those rows times the weights are the identity, plus errors that are at most those found here. The
-// product is invertible if the errors' largest eigenvalue is under 1, and no scaling or reordering
-// of rows or columns changes that eigenvalue.
-internal fn stays_invertible(columns: [List<F64>], basis: Basis, share: F64) -> Bool {
-  picked = basis.picked_from(columns)
-  errors = List.filled_by(picked.size, k => basis.mixtures.map(mixture => {
-    (miss, size) = mixture.check_row(basis.rows[k], picked[k])
-    miss + share * size
-  }))
+// The powers of two that bring each row's largest number near 1.
+fn evening_shifts(columns: [List<F64>], column_shifts: [Int]) -> List<Int> {
+  var largest = List<Int?>.filled(columns[0].size, none)
+  for j, column in columns {
+    for i, value in column {
+      power = value.frexp().1 + column_shifts[j]
+      if value != 0.0 { largest[i] = max(power, largest[i] else power) }
+    }
+  }
 
-  has_eigenvalues_under_one(errors)
+  largest.map(power => -(power else 0))
+}
+
+// A basis's rows times its inverse: how far each entry misses the identity's, and what it would be
+// if none of its terms canceled.
+data Product { misses: List<List<F64>>, sizes: List<List<F64>> }
+
+fn Product.of(columns: [List<F64>], basis: Basis) -> Product {
+  size = columns.size
+  unsigned = basis.inverse.map(row => row.map(weight => weight.high.abs()))
+  var product = Product { misses: [], sizes: [] }
+  for k, picked in basis.rows {
+    row = picked else panic("a stand-in leaves its unknown too uncertain")
+    var misses = List.filled_by(size, j => Wide(if j == k { 1.0 } else { 0.0 }))
+    var sizes = List.filled(size, 0.0)
+    for j, column in columns {
+      subtract_multiple(edit misses, Wide(column[row]), basis.inverse[j])
+      add_multiple(edit sizes, column[row].abs(), unsigned[j])
+    }
+
+    product.misses.push(misses.map(miss => miss.high.abs()))
+    product.sizes.push(sizes)
+  }
+
+  product
+}
+
+// Whether the rows stay invertible if each number changes by this share of its size.
+//
+// The product is then the identity, plus errors that are at most those found here. It's invertible
+// if the errors' largest eigenvalue is under 1, and no scaling or reordering of rows or columns
+// changes that eigenvalue.
+fn Product.stays_invertible(self, share: F64) -> Bool {
+  has_eigenvalues_under_one(List.filled_by(@sizes.size, k => {
+    List.filled_by(@sizes.size, j => @misses[k][j] + share * @sizes[k][j])
+  }))
+}
+
+// Whether that test would still fail with a perfect inverse, so that a better scale can't help.
+fn Product.fails_at_any_scale(self, share: F64) -> Bool {
+  doubt = 2.0 * @misses.sum(row => row.sum()) * @sizes.sum(row => row.sum())
+  not has_eigenvalues_under_one(@sizes.map(row => row.map(size => share * max(size - doubt, 0.0))))
 }
 
 // For a matrix with no negative entry, that's so exactly when the identity minus it has positive
@@ -57,16 +123,23 @@ fn has_eigenvalues_under_one(take rows: List<List<F64>>) -> Bool {
   true
 }
 
-// Scales by powers of two, so that each unknown's uncertainty is about 1, and each row's sizes add
-// up to about 1. Then a row that cancels less is picked, precise or not.
-fn with_even_rows(columns: [List<F64>], basis: Basis) -> List<List<F64>> {
-  uncertainties = basis.uncertainties()
-  var sizes = List.filled(columns[0].size, 0.0)
-  for j, column in columns {
-    for i, value in column { sizes[i] += value.abs() * uncertainties[j] }
+// Whether the basis's largest weights mix the columns so that each row cancels to this share of its
+// terms. If so, changes of that size really could make the columns dependent.
+fn cancels_within(columns: [List<F64>], basis: Basis, share: F64) -> Bool {
+  mixtures = List.filled_by(columns.size, k => basis.inverse.map(row => row[k]))
+  weights = mixtures.max_by(mixture => largest_size(mixture)) else panic("there's a column")
+  least = F64.epsilon() * largest_size(weights)
+
+  var totals = List.filled(columns[0].size, Wide(0.0)), sizes = List.filled(totals.size, 0.0)
+  for j, weight in weights {
+    // A row with only such weights in it wouldn't cancel, since they may be mostly rounding.
+    if weight.high.abs() < least { continue }
+    for i, value in columns[j] {
+      term = weight.times(Wide(value))
+      totals[i] = totals[i].plus(term)
+      sizes[i] += term.high.abs()
+    }
   }
 
-  List.filled_by(columns.size, j => List.filled_by(sizes.size, i => {
-    columns[j][i].ldexp(uncertainties[j].frexp().1 - sizes[i].frexp().1)
-  }))
+  every i in 0..totals.size { totals[i].high.abs() <= share * sizes[i] }
 }

@@ -1,4 +1,6 @@
-fn is_clear(columns: [List<F64>]) -> Bool { are_clearly_independent(columns, Basis.of(columns)) }
+fn is_clear(columns: [List<F64>]) -> Bool {
+  are_clearly_independent(columns, columns.map(_ => 0), 4.0 * F64(columns.size) * F64.epsilon())
+}
 
 expect has_eigenvalues_under_one([[0.5, 1e100], [0.0, 0.5]])
 expect has_eigenvalues_under_one([[0.5, 1e100], [2.4e-101, 0.5]])
@@ -22,11 +24,28 @@ test "huge rows that are nearly parallel don't hide the small ones that aren't" 
     [0.0, 0.0, 1.0, 1.0],
   ]
 
-  expect not stays_invertible(columns, Basis.of(columns), F64.epsilon())
   expect is_clear(columns)
 }
 
 test "weights that don't invert the rows prove nothing" {
   basis = Basis.of([[1.0, 0.0], [0.0, 1.0]])
-  expect not stays_invertible([[1.0, 0.0], [0.0, 0.0]], basis, F64.epsilon())
+  product = Product.of([[1.0, 0.0], [0.0, 0.0]], basis)
+  expect not product.stays_invertible(F64.epsilon()) and not product.fails_at_any_scale(0.9)
+}
+
+test "one row keeps columns apart, however small its part in them" {
+  tiny = each(1e-20, 1e-100, 1e-300)
+  expect is_clear([[1.0, 1.0, tiny, 0.0], [1.0, 1.0, 0.0, 0.0], [0.0, 0.0, 1.0, 1.0]])
+  expect not is_clear([[1.0, 1.0, tiny, 0.0], [1.0, 1.0, tiny, 0.0], [0.0, 0.0, 1.0, 1.0]])
+}
+
+test "columns that are dependent, or nearly so, are settled without another attempt" {
+  dependent: List<List<F64>> = [[0.1, 0.2, 0.7, 0.0], [0.3, 0.6, 2.1, 0.0], [0.5, 0.0, 0.3, 1.0]]
+  expect cancels_within(dependent, Basis.of(dependent), 12.0 * F64.epsilon())
+
+  nearly: List<List<F64>> = [[1.0, 1.0], [1.0, 1.0 + 64.0 * F64.epsilon()]]
+  basis = Basis.of(nearly)
+  expect not cancels_within(nearly, basis, 8.0 * F64.epsilon())
+  expect Product.of(nearly, basis).fails_at_any_scale(17.0 * F64.epsilon())
+  expect not Product.of(nearly, basis).fails_at_any_scale(15.0 * F64.epsilon())
 }

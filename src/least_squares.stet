@@ -1,7 +1,6 @@
 // The numbers of a fit. It's worked out in more and more digits, until its error is known to be
 // small.
 
-import ./basis { Basis }
 import ./cholesky { Factor }
 import ./errors { EstimateError }
 import ./estimate { Estimate, Problem }
@@ -23,11 +22,13 @@ internal fn solve(slopes: Grid, measurements: [F64], take noise: Factor) -> Solu
   if measurements.size < slopes.width { fail :undecided }
 
   problem = Problem(slopes, measurements, noise)
-  columns = List.filled_by(
-    slopes.width,
-    j => List.filled_by(slopes.height, i => slopes.at(i, j).ldexp(problem.power(j, i))),
-  )
-  if not are_clearly_independent(columns, Basis.of(columns)) { fail :undecided }
+
+  // Each slope may be off by this share of its size, as one that was added up from the others is.
+  rounding = 4.0 * F64(slopes.width) * F64.epsilon()
+  shifts = problem.shifts[..slopes.width].map(shift => -shift)
+  if not are_clearly_independent(problem.columns[..slopes.width], shifts, rounding) {
+    fail :undecided
+  }
 
   most_places = affordable_places(slopes.height, slopes.width)
   solution = read_solution(accurate_estimate(problem, most_places) else fail :undecided)

@@ -72,3 +72,9 @@ internal simd fn dot(left: [Wide], right: [Wide]) -> Wide {
   for i, value in left { total = total.plus(value.times(right[i])) }
   total
 }
+
+internal simd fn largest_size(numbers: [Wide]) -> F64 {
+  var largest = 0.0
+  for number in numbers { largest = max(largest, number.high.abs()) }
+  largest
+}
