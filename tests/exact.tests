@@ -1,4 +1,4 @@
-// Distances and fits by their textbook formulas, in fractions that never round.
+// Inverses, distances and fits by their textbook formulas, in fractions that never round.
 
 import big { Integer }
 
@@ -54,9 +54,10 @@ fn product(left: Table, right: Table) -> Table {
   }))
 }
 
-// Returns none if the table is singular.
-fn inverse(table: Table) -> Table? {
+// Returns the inverse and the determinant, or none if the table is singular.
+fn eliminate(table: Table) -> (Table, Ratio)? {
   size = table.size
+  var determinant = Ratio.of(1.0)
   var rows = List.filled_by(
     size,
     i => table[i] + List.filled_by(size, j => Ratio.of(if i == j { 1.0 } else { 0.0 })),
@@ -64,12 +65,20 @@ fn inverse(table: Table) -> Table? {
   for k in 0..size {
     found = try rows[k..].find_where(row => not row[k].above.is_zero())
     rows.swap(k, k + found)
+    determinant = determinant.times(rows[k][k]).times(Ratio.of(if found == 0 { 1.0 } else { -1.0 }))
     pivot = rows[k].map(ratio => ratio.per(rows[k][k]))
     rows = rows.map(row => List.filled_by(2 * size, j => row[j].minus(row[k].times(pivot[j]))))
     rows[k] = pivot
   }
 
-  rows.map(row => copy row[size..])
+  (rows.map(row => copy row[size..]), determinant)
+}
+
+fn inverse(table: Table) -> Table? { (try eliminate(table)).0 }
+
+pub fn inverse_and_determinant(values: [List<F64>]) -> (List<List<F64>>, F64)? {
+  (table, determinant) = try eliminate(table_of(values))
+  (rounded(table), determinant.rounded())
 }
 
 fn weights_of(covariance: [List<F64>]) -> Table {

@@ -1,6 +1,9 @@
 // Matrices that are nearly singular in several ways at once, though no rounding could make them so.
 
-import ./numbers { all_orders, square }
+import dimensioned { Matrix }
+import random
+import ./exact
+import ./numbers { all_orders, plain, shuffled_order, square }
 
 // Returns 1 for an even permutation, and -1 for an odd one.
 fn sign_of(order: [Size]) -> F64 {
@@ -62,4 +65,60 @@ test "a matrix has its inverse and its determinant in every order of its rows an
       expect (inverse.values()[i][j] / expected).is_near(1.0, 1e-6)
     }
   }
+}
+
+// Several rows each repeat another, but for a slight change in one entry.
+fn nearly_repeating(size: Size, edit rng: random.Rng) -> List<List<F64>> {
+  var rows =
+    List.filled_by(size, _ => List.filled_by(size, _ => [1.0, 1.0, -1.0, 0.0, 0.0][rng.below(5)]))
+  change = 1.0.ldexp(-30 - rng.below(14))
+  for k in 0..size / 2 {
+    column = rng.below(size)
+    rows[2 * k][column] = 1.0
+    rows[2 * k + 1] = rows[2 * k]
+    rows[2 * k + 1][column] += change
+  }
+
+  rows
+}
+
+fn unsigned(matrix: Matrix) -> Matrix {
+  plain(matrix.values().map(row => row.map(value => value.abs())))
+}
+
+test "a matrix that rounding hardly changes is inverted, at any order and scale" {
+  size = each(5, 6, 8, 10, 12)
+  var rng = random.new(each(1..=6)), compared = 0
+  for _ in 0..20 {
+    values = nearly_repeating(size, edit rng)
+    (inverse, determinant) = exact.inverse_and_determinant(values) else continue
+
+    // This is how far the determinant could move for a relative change in the matrix's entries.
+    growth = unsigned(plain(inverse)).times(unsigned(plain(values)))
+    sensitivity = List.filled_by(size, i => growth.values()[i][i]).sum()
+    if sensitivity > 1e14 { continue }
+    compared += 1
+
+    for _ in 0..30 {
+      (rows, columns) = (shuffled_order(edit rng, size), shuffled_order(edit rng, size))
+      spread = [1, 4, 100][rng.below(3)]
+      (left, right) = (rows.map(_ => rng.below(spread)), columns.map(_ => -rng.below(spread)))
+      matrix = square(size, (i, j) => values[rows[i]][columns[j]].ldexp(left[i] + right[j]))
+
+      rounding = 4.0 * F64(size) * F64.epsilon()
+      expected = determinant.ldexp(left.sum() + right.sum()) * sign_of(rows) * sign_of(columns)
+      expect (matrix.determinant().value / expected).is_near(1.0, rounding * sensitivity)
+
+      // An entry that should be 0 has its digits beside the largest.
+      allowed = growth.times(unsigned(plain(inverse))).values().map(row => row.max() else 0.0)
+      for i, row in matrix.inverse().values() {
+        for j, value in row {
+          expect value.ldexp(right[i] + left[j])
+            .is_near(inverse[columns[i]][rows[j]], rounding * allowed[columns[i]])
+        }
+      }
+    }
+  }
+
+  expect compared > 0
 }
