@@ -13,7 +13,8 @@ None.
 5. A matrix times its inverse leaves a vector's dimensions unchanged.
 6. A matrix can be squared exactly when its dimensions permit it.
 7. I never get rounding noise in place of an inverse, or of an invertible matrix's determinant. A matrix
-   isn't called singular just because of the scale or the order of its rows and columns.
+   isn't called singular just because of the scale or the order of its rows and columns, except at the
+   very edge of README.md's limit.
 8. A factor, distance or fit is refused for its dimensions exactly when they make no sense. The slopes
    times the fitted state have the measurements' dimensions, and a factor times its transpose has the
    covariance's.

@@ -29,6 +29,7 @@ type Exchanges {
   others: List<Row>,
   // The row `others[i]` is the sum of each row `picked[k]`, times `shares[k][i]`.
   shares: List<List<Wide>>,
+  pivots: List<F64>,
 }
 
 internal data Basis {
@@ -36,6 +37,8 @@ internal data Basis {
   rows: List<Size?>,
   // Its row j is for column j, and its column k for `rows[k]`.
   inverse: List<List<Wide>>,
+  // Their product is the determinant of those rows, in that order.
+  pivots: List<F64>,
 }
 
 // Each row's largest number should be near 1, or 0.
@@ -50,6 +53,7 @@ internal fn Basis.of(columns: [List<F64>]) -> Basis {
   Basis {
     rows: exchanges.picked.map(row => if row is :given(i) { some(i) } else { none }),
     inverse: exchanges.inverse(),
+    pivots: exchanges.pivots,
   }
 }
 
@@ -66,6 +70,7 @@ fn Exchanges.new(columns: [List<F64>]) -> Exchanges {
     shares: columns.map(column => {
       List.filled_by(height, i => Wide(column[i]).times(Wide(evening[i] / stand_in_size)))
     }),
+    pivots: List.filled(columns.size, stand_in_size),
     evening,
   }
 }
@@ -84,6 +89,7 @@ fn Exchanges.next_to_leave(self) -> Size? {
 }
 
 fn Exchanges.exchange(edit self, k: Size, i: Size) {
+  @pivots.push(@shares[k][i].high * @evening_of(@picked[k]) / @evening_of(@others[i]))
   swap(edit @picked[k], edit @others[i])
   reciprocal = Wide(1.0).per(replace(edit @shares[k][i], Wide(1.0)))
   for edit share in @shares[k] { share = share.times(reciprocal) }
@@ -116,6 +122,11 @@ fn Exchanges.inverse(self) -> List<List<Wide>> {
 
 fn Exchanges.evening_of(self, row: Row) -> F64 {
   if row is :given(i) { @evening[i] } else { 1.0 }
+}
+
+// The picked rows of a basis that kept no stand-in.
+internal fn Basis.given_rows(self) -> List<Size> {
+  @rows.map(row => row else panic("no stand-in was kept"))
 }
 
 // How far each unknown could move if each picked row's measurement moved by 1.

@@ -1,10 +1,12 @@
 // Gaussian elimination on a balanced grid. If the pivots turn out to be poor, the grid is balanced
-// another way and eliminated again.
+// another way and eliminated again. If that doesn't help, it's inverted in 32 digits, so that
+// nothing is called singular just because a pivot canceled.
 
 import ./balancing { Balance }
 import ./centering { Standing }
 import ./errors { MatrixError }
 import ./grid { Grid, add_multiple, unsigned_dot }
+import ./independence { ClearSquare, find_clear_square }
 import ./refinement
 
 // A balanced grid with its rows and columns reordered, as the product of a lower and an upper
@@ -18,7 +20,7 @@ type Factors {
   balance: Balance,
 }
 
-// Returns none if the grid is plainly singular. Rounding may hide that, and leave a tiny pivot.
+// Returns none if a pivot is 0. Rounding can cause that, and can also hide it.
 fn factor(balanced: Grid, take balance: Balance) -> Factors? {
   size = balanced.width
 
@@ -128,21 +130,27 @@ fn Attempt.is_sound(self, balanced: Grid) -> Bool {
 // one that's poorly balanced.
 const most_attempts = 8
 
-// Returns the first attempt that's sound, or else the one with the least error. Returns none if the
-// grid is plainly singular.
-fn best_attempt(grid: Grid) -> Attempt? {
-  var best: Attempt? = none, balance = try balancing.balance(grid)
+// Returns the first attempt that's sound, or else the one with the least error, and says which it
+// is. There's no attempt if the first has a pivot of 0.
+fn best_attempt(grid: Grid, first: Balance) -> (Attempt?, Bool) {
+  var best: Attempt? = none, balance = copy first
   for _ in 0..most_attempts {
     balanced = balance.apply(grid)
     latest = attempt(balanced, balance) else break
-    if latest.is_sound(balanced) { return latest }
+    if latest.is_sound(balanced) { return (latest, true) }
 
     next = latest.factors.balance.refitted(balanced, latest.inverse)
     if best is none or (best is some(known) and latest.error < known.error) { best = latest }
     balance = next else break
   }
 
-  best
+  (best, false)
+}
+
+// Returns none if rounding the grid's own entries could make it singular.
+fn wide_attempt(grid: Grid, first: Balance) -> ClearSquare? {
+  columns = List.filled_by(grid.width, j => List.filled_by(grid.height, i => grid.at(i, j)))
+  find_clear_square(columns, first.column_shifts, rounding_for(grid.width))
 }
 
 // A change to the entry (i, j) changes the determinant in proportion to the inverse's (j, i), and
@@ -163,14 +171,29 @@ internal fn determinant(grid: Grid) -> F64 {
   require grid.height == grid.width
 
   if not grid.is_finite() { return F64.nan() }
-  Attempt { factors, .. } = best_attempt(grid) else return 0.0
-  Factors { rows, row_order, column_order, balance } = factors
+  first = balancing.balance(grid) else return 0.0
+  (best, is_sound) = best_attempt(grid, first)
+  if not is_sound and wide_determinant(grid, first) is some(better) { return better }
 
-  // The power of two is kept apart, so that only the final answer can overflow or underflow.
-  var fraction = sign_of(row_order) * sign_of(column_order)
-  var power = -balance.row_shifts.sum() - balance.column_shifts.sum()
-  for k, row in rows {
-    (next, shift) = (fraction * row[k]).frexp()
+  Attempt { factors, .. } = best else return 0.0
+  Factors { rows, row_order, column_order, balance } = factors
+  shift = balance.row_shifts.sum() + balance.column_shifts.sum()
+  pivots = List.filled_by(rows.size, k => rows[k][k])
+  sign_of(row_order) * sign_of(column_order) * product_of(pivots, -shift)
+}
+
+fn wide_determinant(grid: Grid, first: Balance) -> F64? {
+  square = try wide_attempt(grid, first)
+  shift = square.row_shifts.sum() + square.column_shifts.sum()
+  sign_of(square.basis.given_rows()) * product_of(square.basis.pivots, -shift)
+}
+
+// Multiplies the values together, and by 2 to this power. The power of two is kept apart, so that
+// only the final answer can overflow or underflow.
+fn product_of(values: [F64], take power: Int) -> F64 {
+  var fraction = 1.0
+  for value in values {
+    (next, shift) = (fraction * value).frexp()
     fraction = next
     power += shift
   }
@@ -190,12 +213,22 @@ internal fn inverse(grid: Grid) -> Grid fails MatrixError {
   claim if fails { fails :singular or fails :not_finite }
 
   if not grid.is_finite() { fail :not_finite }
-  best = best_attempt(grid) else fail :singular
-  if not best.error.is_finite() { fail :singular }
-
-  checked = checked_inverse(grid, best.factors.balance, best.inverse) else fail :singular
+  first = balancing.balance(grid) else fail :singular
+  checked = plain_inverse(grid, first) else wide_inverse(grid, first) else fail :singular
   if not checked.is_finite() { fail :not_finite }
   checked
+}
+
+fn plain_inverse(grid: Grid, first: Balance) -> Grid? {
+  best = try best_attempt(grid, first).0
+  if not best.error.is_finite() { return none }
+  checked_inverse(grid, best.factors.balance, best.inverse)
+}
+
+fn wide_inverse(grid: Grid, first: Balance) -> Grid? {
+  square = try wide_attempt(grid, first)
+  balance = Balance { ..first, row_shifts: square.row_shifts, column_shifts: square.column_shifts }
+  checked_inverse(grid, balance, square.inverse())
 }
 
 // Undoes the swaps in the inverse of L U. The grid's rows are the inverse's columns, and vice
@@ -246,6 +279,11 @@ fn Factors.inverse(self) -> List<List<F64>> {
   solved
 }
 
+// The share of its size that an entry may be off by. This is elimination's worst case up to a size
+// of
+// 16. Beyond that, it counts on errors partly canceling.
+fn rounding_for(size: Size) -> F64 { 2.0 * F64(size).sqrt() * F64.epsilon() }
+
 // Each round tightens the estimate below. Nearly every matrix that passes does so in the first two.
 const estimate_rounds = 16
 
@@ -258,9 +296,7 @@ const estimate_rounds = 16
 // an entry in any positive vector.
 fn Factors.is_clear_of_rounding(self, inverse: [List<F64>]) -> Bool {
   size = @rows.size
-
-  // This is the worst case up to a size of 16. Beyond that, it counts on errors partly canceling.
-  rounding = 2.0 * F64(size).sqrt() * F64.epsilon()
+  rounding = rounding_for(size)
   var probe = List.filled(size, 1.0)
   for _ in 0..estimate_rounds {
     upper = List.filled_by(size, i => unsigned_dot(@rows[i][i..], probe[i..]))

@@ -97,3 +97,23 @@ test "a chain of nearly singular blocks is clear of rounding at the first attemp
 
   expect first_attempt(at_another_scale(chain, edit rng)).error.is_finite()
 }
+
+test "the attempt in 32 digits gives an ordinary grid its inverse and determinant, at any scale" {
+  size = each(1, 2, 3, 6, 20)
+  var rng = random.new(each(1..=10))
+
+  // This is a shuffled triangle, so its inverse has zeros that have to be exact.
+  var order: List<Size> = List.filled_by(size, i => i)
+  rng.shuffle(edit order)
+  base = Grid.filled_by(size, size, (i, j) => if order[i] < j { 0.0 } else { 0.5 + rng.float() })
+  grid = at_another_scale(base, edit rng)
+  first = balancing.balance(grid) else panic("the grid isn't singular")
+
+  expected = inverse(grid)
+  for i, value in (wide_inverse(grid, first) else panic("it was refused")).values {
+    expect value.is_near(expected.values[i], 1e-9 * expected.values[i].abs())
+  }
+
+  found = wide_determinant(grid, first) else panic("it was refused")
+  expect (found / determinant(grid)).is_near(1.0, 1e-14)
+}

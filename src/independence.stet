@@ -6,8 +6,8 @@
 // unknowns.
 
 import ./basis { Basis }
-import ./grid { add_multiple }
-import ./wide { Wide, largest_size, subtract_multiple }
+import ./grid { Grid, add_multiple }
+import ./wide { Wide, largest_size, subtract_multiple, wide_epsilon }
 
 // An attempt brings the scale 12 to 27 powers of ten nearer, and a float's whole range is 632.
 // Nearly all columns are settled, one way or the other, in the first two.
@@ -16,13 +16,40 @@ const most_attempts = 50
 // If an unknown is more uncertain than this, the inverse may have fewer than 12 of its 32 digits.
 const most_uncertainty = 1e19
 
-// Each number may be off by the share `rounding` of its size. The search starts with column j
-// multiplied by 2 to the power `column_shifts[j]`.
-internal fn are_clearly_independent(
+// The basis is of the numbers after each is multiplied by 2 to its row's and its column's shifts.
+internal type ClearSquare {
+  internal readonly basis: Basis,
+  internal readonly row_shifts: List<Int>,
+  internal readonly column_shifts: List<Int>,
+  product: Product,
+}
+
+// The basis's inverse in plain floats, with a column for each row in the rows' own order. An entry
+// that may be all error becomes 0, since mending could shrink one that should be 0 but never end
+// it.
+internal fn ClearSquare.inverse(self) -> Grid {
+  rows = @basis.given_rows()
+  size = rows.size
+  order = List<Size>.filled_by(size, k => k).sorted_by(k => rows[k])
+  errors = Grid
+    .filled_by(size, size, (j, k) => @basis.inverse[j][k].high.abs())
+    .times(Grid.filled_by(size, size, (k, n) => {
+      @product.misses[k][n] + wide_epsilon * @product.sizes[k][n]
+    }))
+
+  Grid.filled_by(size, size, (j, i) => {
+    value = @basis.inverse[j][order[i]].rounded()
+    if value.abs() < 2.0 * errors.at(j, order[i]) { 0.0 } else { value }
+  })
+}
+
+// Finds rows that stay invertible if each number changes by the share `rounding` of its size. The
+// search starts from these shifts.
+internal fn find_clear_square(
   columns: [List<F64>],
   take column_shifts: List<Int>,
   rounding: F64,
-) -> Bool {
+) -> ClearSquare? {
   for attempt in 1..=most_attempts {
     row_shifts = evening_shifts(columns, column_shifts)
     even = List.filled_by(columns.size, j => List.filled_by(row_shifts.size, i => {
@@ -33,22 +60,24 @@ internal fn are_clearly_independent(
     uncertainties = basis.uncertainties()
     if uncertainties.all(uncertainty => uncertainty < most_uncertainty) {
       product = Product.of(even, basis)
-      if product.stays_invertible(rounding) { return true }
+      if product.stays_invertible(rounding) {
+        return ClearSquare { basis, row_shifts, column_shifts, product }
+      }
 
       // No other rows could do better, if these are all there are.
-      if row_shifts.size == columns.size and product.fails_at_any_scale(rounding) { return false }
+      if row_shifts.size == columns.size and product.fails_at_any_scale(rounding) { return none }
     }
 
-    if cancels_within(even, basis, rounding) { return false }
+    if cancels_within(even, basis, rounding) { return none }
 
     // Once the columns all move about alike, another attempt would only pick among much the same
     // rows.
     moves = uncertainties.map(uncertainty => uncertainty.frexp().1)
-    if attempt >= 4 and moves.all(move => (move - moves[0]).abs() <= 2) { return false }
+    if attempt >= 4 and moves.all(move => (move - moves[0]).abs() <= 2) { return none }
     for j, move in moves { column_shifts[j] += move }
   }
 
-  false
+  none
 }
 
 // The powers of two that bring each row's largest number near 1.
@@ -72,8 +101,7 @@ fn Product.of(columns: [List<F64>], basis: Basis) -> Product {
   size = columns.size
   unsigned = basis.inverse.map(row => row.map(weight => weight.high.abs()))
   var product = Product { misses: [], sizes: [] }
-  for k, picked in basis.rows {
-    row = picked else panic("a stand-in leaves its unknown too uncertain")
+  for k, row in basis.given_rows() {
     var misses = List.filled_by(size, j => Wide(if j == k { 1.0 } else { 0.0 }))
     var sizes = List.filled(size, 0.0)
     for j, column in columns {

@@ -1,5 +1,6 @@
 fn is_clear(columns: [List<F64>]) -> Bool {
-  are_clearly_independent(columns, columns.map(_ => 0), 4.0 * F64(columns.size) * F64.epsilon())
+  rounding = 4.0 * F64(columns.size) * F64.epsilon()
+  find_clear_square(columns, columns.map(_ => 0), rounding) is not none
 }
 
 expect has_eigenvalues_under_one([[0.5, 1e100], [0.0, 0.5]])

@@ -6,7 +6,7 @@ import ./errors { EstimateError }
 import ./estimate { Estimate, Problem }
 import ./gram_schmidt { estimate_quickly }
 import ./grid { Grid }
-import ./independence { are_clearly_independent }
+import ./independence { find_clear_square }
 import ./normal_equations { estimate_to }
 import ./wide { dot, wide_places }
 
@@ -26,7 +26,7 @@ internal fn solve(slopes: Grid, measurements: [F64], take noise: Factor) -> Solu
   // Each slope may be off by this share of its size, as one that was added up from the others is.
   rounding = 4.0 * F64(slopes.width) * F64.epsilon()
   shifts = problem.shifts[..slopes.width].map(shift => -shift)
-  if not are_clearly_independent(problem.columns[..slopes.width], shifts, rounding) {
+  if find_clear_square(problem.columns[..slopes.width], shifts, rounding) is none {
     fail :undecided
   }
 
