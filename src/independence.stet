@@ -13,6 +13,9 @@ import ./wide { Wide, largest_size, subtract_multiple, wide_epsilon }
 // Nearly all columns are settled, one way or the other, in the first two.
 const most_attempts = 50
 
+// After this many attempts, the search takes care not to go round in circles.
+const bold_attempts = 4
+
 // If an unknown is more uncertain than this, the inverse may have fewer than 12 of its 32 digits.
 const most_uncertainty = 1e19
 
@@ -58,7 +61,8 @@ internal fn find_clear_square(
 
     basis = Basis.of(even)
     uncertainties = basis.uncertainties()
-    if uncertainties.all(uncertainty => uncertainty < most_uncertainty) {
+    is_accurate = uncertainties.all(uncertainty => uncertainty < most_uncertainty)
+    if is_accurate {
       product = Product.of(even, basis)
       if product.stays_invertible(rounding) {
         return ClearSquare { basis, row_shifts, column_shifts, product }
@@ -70,10 +74,16 @@ internal fn find_clear_square(
 
     if cancels_within(even, basis, rounding) { return none }
 
-    // Once the columns all move about alike, another attempt would only pick among much the same
-    // rows.
-    moves = uncertainties.map(uncertainty => uncertainty.frexp().1)
-    if attempt >= 4 and moves.all(move => (move - moves[0]).abs() <= 2) { return none }
+    var moves = uncertainties.map(uncertainty => uncertainty.frexp().1)
+    if attempt >= bold_attempts {
+      // If the columns all move about alike, another attempt would pick among much the same rows.
+      if moves.all(move => (move - moves[0]).abs() <= 2) { return none }
+
+      // Columns can pass a huge uncertainty round among themselves forever. It drains away if only
+      // those that are too uncertain move, and only by their excess.
+      if not is_accurate { moves = moves.map(move => max(move + rounding.frexp().1, 0)) }
+    }
+
     for j, move in moves { column_shifts[j] += move }
   }
 

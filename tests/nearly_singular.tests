@@ -122,3 +122,28 @@ test "a matrix that rounding hardly changes is inverted, at any order and scale"
 
   expect compared > 0
 }
+
+test "a matrix is inverted even if no one step finds its scale" {
+  // At most scales, three groups of columns take turns to look dependent.
+  (l, s) = (1e30, 1e-30)
+  values: List<List<F64>> = [
+    [0.0, 0.0, l, 0.0, 1.0, 1.0, l, 1.0, l],
+    [0.0, s, 0.0, l, s, l, 0.0, 0.0, 0.0],
+    [0.0, l, 0.0, -1.0, 0.0, 1.0, s, 0.0, 0.0],
+    [1.0, 1.0, 1.0, 0.0, l, 0.0, l, l, s],
+    [0.0, 1.0, 1.0, 1.0, 0.0, 1.0, -1.0, 0.0, 0.0],
+    [0.0, 0.0, l, 0.0, 1.0, 1.0, l, 1.0, 1.0],
+    [1.0, 1.0, 1.0, 0.0, l, l, l, l, s],
+    [1.0, 1.0, 0.0, 0.0, s, 0.0, 0.0, l, s],
+    [0.0, 0.0, 0.0, 0.0, 1.0, s, 1.0, 1.0, l],
+  ]
+
+  var rng = random.new(each(1..=10))
+  rows = shuffled_order(edit rng, 9)
+  matrix = square(9, (i, j) => values[rows[i]][j])
+  expect (matrix.determinant().value * sign_of(rows) / 2e180).is_near(1.0, 1e-9)
+  expect (matrix.inverse().values()[0][rows.find(0) else panic("it's listed")] / l).is_near(
+    1.0,
+    1e-9,
+  )
+}
