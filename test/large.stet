@@ -1,6 +1,6 @@
 // Inverts 1000x1000 matrices, which is too slow for the ordinary tests.
 
-import dimensioned { Matrix }
+import dimensioned { Matrix, MatrixError }
 import math { pi }
 import dimensioned/units { one }
 
@@ -46,4 +46,25 @@ fn main() {
     identity,
     1e-12,
   )
+
+  // Plain elimination meets a pivot of 0 in each of these 200 blocks.
+  d = 1.00000001
+  block = [
+    [1.0, d, 1.0, 0.0, 0.0],
+    [1.0, 1.0, 1.0, 0.0, 0.0],
+    [1.0, 1.0, -1.0, 1.0, 1.0],
+    [0.0, 0.0, 1.0, 1.0, 1.0],
+    [0.0, 1.0, 1.0, 1.0, d],
+  ]
+
+  blocks =
+    square((i, j) => if i / 5 == j / 5 { block[i % 5][j % 5] } else { 0.0 }).inverse().values()
+  for k in 0..size by 5 {
+    if not blocks[k + 3][k].is_near(1e16, 1e10) { panic("the inverse of block {k / 5} is off") }
+  }
+
+  // But with a row that repeats another, the sine transform really is singular.
+  rows = sine.values()
+  _ = square((i, j) => rows[max(i, 1)][j]).inverse() catch MatrixError.singular { return }
+  panic("a singular matrix was inverted")
 }

@@ -1,5 +1,6 @@
 // Tries a 1000x1000 covariance and a fit to 100,000 measurements, which are too slow for the
-// ordinary tests. Each should take under a second, so the limit here only catches a gross slowdown.
+// ordinary tests. Each should take a few seconds at most, so the limit here only catches a gross
+// slowdown.
 
 import dimensioned { Matrix, Quantity, Vector }
 import dimensioned/units { meter, one, second }
@@ -99,9 +100,59 @@ fn try_growth(count: Size, unknowns: Size) {
   }
 }
 
+// Each unknown is measured as 0 equally often, and one last measurement, which is 10^30 times as
+// precise, says that they add up to their number.
+fn try_held_sum(unknowns: Size, repeats: Size) {
+  count = unknowns * repeats
+  slopes = Matrix.filled_by(
+    List.filled(count + 1, one),
+    List.filled(unknowns, one),
+    (i, j) => if i == count or i % unknowns == j { 1.0 } else { 0.0 },
+  )
+
+  start = Clock.monotonic()
+  fit = slopes.fit(
+    meters(count + 1, i => if i == count { F64(unknowns) } else { 0.0 }),
+    :deviations(meters(count + 1, i => if i == count { 1e-30 } else { 1.0 })),
+  )
+  check_time("the held sum", start)
+  check_near("the held sum's misfit", fit.misfit, F64(count))
+  for j, row in fit.covariance.values() {
+    check_near("unknown {j}", fit.state.values()[j], 1.0)
+    check_near("variance {j}", row[j], F64(unknowns - 1) / F64(count))
+  }
+}
+
+// A quantity doubles at each step. The last row repeats the one before it, with a slope for unknown
+// 1 as well. Many more steps would overflow the last variance.
+fn try_doubling(steps: Size) {
+  slopes = Matrix.filled_by(
+    List.filled(steps + 1, one),
+    List.filled(steps, one),
+    (i, j) => if i == steps and j == 1 {
+      1.0
+    } else {
+      [1.0, -2.0].get(min(i, steps - 1) - j) else 0.0
+    },
+  )
+
+  start = Clock.monotonic()
+  fit = slopes.fit(
+    meters(steps + 1, i => if i == steps { 1.0 } else { 0.0 }),
+    :deviations(meters(steps + 1, _ => 1.0)),
+  )
+  check_time("the doubling", start)
+  check_near("unknown 1", fit.state.values()[1], 5.0 / 7.0)
+  check_near("its variance", fit.covariance.values()[1][1], 10.0 / 7.0)
+  check_near("the doubling's misfit", fit.misfit, 1.0 / 7.0)
+}
+
 fn main() {
   try_walk(1000)
   try_sightings(100_000)
   try_growth(400, 400)
   try_growth(301, 300)
+  try_held_sum(5, 20_000)
+  try_held_sum(300, 2)
+  try_doubling(500)
 }

@@ -173,3 +173,15 @@ test "a distance under a fitted covariance is some percent off, unless time star
     .squared_distance(moved)
     .is_near(expected, tolerance)
 }
+
+test "any numbers at all give a finite fit or a refusal" (numbers: [F64; 12]) {
+  fit = plain(List.filled_by(3, i => copy numbers[2 * i..2 * i + 2])).fit(
+    plain_vector(numbers[6..9]),
+    :deviations(plain_vector(numbers[9..].map(number => number.abs()))),
+  ) catch _ {
+    return
+  }
+
+  expect fit.misfit >= 0.0 and fit.state.values().all(value => value.is_finite())
+  expect fit.covariance.values().all(row => row.all(value => value.is_finite()))
+}
