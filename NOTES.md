@@ -53,7 +53,6 @@ wrong answers or refusals, and a determinant is never refused, even when it may 
 - A fit compares every measurement with its deviation before it compares any with the slopes. There,
   measurement 0 sets the state's dimensions, and the first that disagrees with it is named.
 - A slope that isn't finite is named before a measurement that isn't.
-- `:undecided` also covers a state that's decided, but would take too long to find to nine digits.
 - A number in a fit that's smaller than the bound on its own error is returned as 0.
 - An answer that's too small for a float becomes 0, and isn't refused.
 - A fit is returned even if very precise measurements have slopes that differ only by rounding, so long

@@ -71,20 +71,20 @@ A distance and a misfit are pure numbers, so they're plain F64s. All three opera
 (src/errors.stet). A covariance may be a millionth away from symmetric, as a running filter's is.
 
 ### How accurate they are
-The work is done in 32 digits, and rounded at the end.
+The work is done in 32 digits, or more where a fit needs them, and rounded at the end.
 - **A factor or a distance** is right to about 15 digits. Each entry of a factor has that many beside
   its row's deviation. A covariance is refused as `:not_positive_definite` if changing its numbers by
   a part in 10^15 might make it so. For two entries, that's a correlation within 2e-15 of 1 or -1.
-- **A fit** normally has 12 digits or more, even if some measurements are 10^10 times as precise as the
-  rest, and repeat or contradict each other. An unknown that's near 0 has them beside its deviation,
-  and an entry of the covariance beside its two deviations. Digits are lost from the state and the misfit
-  once a measurement, or a slope times an unknown, is over some 10^18 of that measurement's deviations.
+- **A fit** that's returned is right to nine digits, and in practice to 14, in its state, its covariance
+  and its misfit. An unknown that's near 0 has those digits beside its deviation, an entry of the
+  covariance beside its two deviations, and a misfit under 1 beside 1. That holds however precise or
+  large the measurements are, and however they repeat or contradict each other.
 - **A state is `:undecided`** if changing the slopes by a part in 10^15 for each unknown might make their
   columns dependent. A line through Unix timestamps needs them to span some 20 microseconds. Very near
   this limit or the covariance's, a change of scale or order can tip the result.
-- **Precisions further apart than 10^10** nearly always work too. But a fit may also be refused as
-  `:undecided` if it can't be found to nine digits, as when the most precise measurements have slopes
-  that are parallel to 22 digits, and not exactly.
+- **A fit is also `:undecided` if it would take too long,** which is when it needs more than 13 million
+  digits, divided by its unknowns and by the square root of its measurements. That's 400 digits for 1000
+  of each, and a measurement that's 10^100 times as precise as the rest needs about 130.
 - **Your own rounding isn't undone.** The answers are for the numbers as given, so near those limits
   they can hang on the last digits. A fitted covariance is rounded too, and a distance is right for that
   rounded covariance. So it can be some percent off without a refusal: a line through 400 Unix
@@ -95,7 +95,9 @@ The work is done in 32 digits, and rounded at the end.
 
 A 1000x1000 factor takes 0.5 to 1 s, and a fit of 6 unknowns to 100,000 measurements with deviations
 0.1 s, on a processor with AVX2. Each distance, and each fit under a covariance, factors it again. A
-fit's time grows with the square of its unknowns, and 1000 of them take half a minute or more.
+fit's time grows with the square of its unknowns, and 1000 of them take some 10 s. If 32 digits are too
+few, as with a deviation of 1e-30 beside others of 1, it takes several times as long. Beyond that, its
+time grows with the square of the digits.
 
 ## Joining two sensors for one fit
 ```stet
@@ -155,11 +157,12 @@ An entry of a table is `:given(number, dimension)`, `:number(number)` to leave i
 
 The arithmetic can fail with a `MatrixError`, which says which dimensions or sizes clashed. A power
 needs the whole diagonal to have one dimension, so a motion can be squared, but a covariance of meters
-and radians can't. An inverse is refused as `:singular` if rounding could be all that keeps the matrix
-from being singular, or if it can't be found accurately.
+and radians can't. An inverse is refused as `:singular` if changing its entries by about a part in 10^15
+might make the matrix singular (in 10^14, at 1000x1000), or if it can't be found accurately. Only very
+near that limit can a change of scale or order tip the result.
 
 A product, an inverse or a determinant of 6x6 matrices takes a few microseconds, and of 1000x1000 ones
-under a second. A singular matrix can take five times as long, and the rare inverse that has to be
+under a second. A singular matrix can take ten times as long, and the rare inverse that has to be
 mended (see below) some tens of times.
 
 ## What's proved
@@ -221,18 +224,19 @@ Joins:
 ## What's checked on every call
 These checks are tested, and not proved.
 - Each determinant's rounding error is estimated. If it's much more than rounding the matrix's own
-  entries could cause, the work is done again at a better scale, and the best of up to eight attempts
-  is used (src/elimination.stet). A determinant is never refused, so if `inverse` calls a matrix
-  singular, its determinant may be nothing but rounding.
+  entries could cause, the work is done again at up to eight scales (src/elimination.stet), and then in
+  32 digits. A determinant is never refused, so if `inverse` calls a matrix singular, its determinant
+  may be nothing but rounding.
 - Each inverse is found in the same way, and is multiplied by its matrix before it's returned. If any
   entry is off by much more than rounding could cause, the inverse is mended or refused
   (src/refinement.stet). That can't see what underflows, so where entries differ by some 300 powers of
   ten, a tiny one may be wrong in every digit.
 - A covariance is factored once with its diagonal lowered by the most that rounding could have added,
   and is refused if that fails (src/cholesky.stet).
-- A fit picks one row of slopes for each unknown, and checks its inverse of those rows against them
-  (src/basis.stet). It's refused unless it finds rows that no rounding could make dependent
-  (src/independence.stet). The finished state isn't checked again.
+- A fit is refused unless it finds one row of slopes for each unknown, such that no rounding could make
+  those rows dependent (src/independence.stet). A matrix gets the same search before it's called singular.
+- Each fit's error is bounded, from the sizes of its columns and of its answer (src/estimate.stet). Until
+  that bound is under 4e-15, the fit is worked out again in more digits (src/least_squares.stet).
 
 The products that a negative power takes after the inverse have no check.
 
@@ -240,11 +244,12 @@ The products that a negative power takes after the inverse have no check.
 - The numbers, and when a matrix counts as singular. They're compared with arithmetic by hand,
   Cramer's rule, textbook elimination and formulas, with rows and columns scaled by up to 10^60. The
   tests include matrices whose entries grow during elimination, ones whose determinants' largest terms
-  cancel, and a few that are 1000x1000.
+  cancel, ones that are nearly singular in several ways at once, and a few that are 1000x1000.
 - The numbers of a factor, a distance and a fit, and when they're refused for their numbers. Distances
   and fits are compared with exact fractions, in shuffled orders and at scales of up to 10^30, with
-  precisions up to 10^39 apart. The order of the checks, and the entry that each names, are only tested
-  too. REVIEWS.md has fits that those tests miss, whose covariances are wrong.
+  precisions up to 10^39 apart, rows that nearly repeat, and measurements of over 10^35 deviations. The
+  order of the checks, and the entry that each names, are only tested too.
+- That a fit's error bound is right, and that the search for independent rows finds them if they exist.
 - That a conflict's loop repeats no entry, and that a join's is the one that `from_table` would give.
 - That one vector can always follow another, and that a join keeps the very bits of a NaN.
 - That a determinant's other terms have the same dimension as the diagonal's.

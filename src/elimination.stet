@@ -279,9 +279,8 @@ fn Factors.inverse(self) -> List<List<F64>> {
   solved
 }
 
-// The share of its size that an entry may be off by. This is elimination's worst case up to a size
-// of
-// 16. Beyond that, it counts on errors partly canceling.
+// The share of its size that an entry may be off by. Up to a size of 16, this is elimination's
+// worst case. Beyond that, it counts on errors partly canceling.
 fn rounding_for(size: Size) -> F64 { 2.0 * F64(size).sqrt() * F64.epsilon() }
 
 // Each round tightens the estimate below. Nearly every matrix that passes does so in the first two.

@@ -132,7 +132,7 @@ pub type EstimateError =
   | slope_not_finite(Position)
   | measurement_not_finite(Size)
   // There are fewer measurements than unknowns, or the slopes' columns are dependent, or rounding
-  // could be all that keeps them from it.
+  // could be all that keeps them from it. Or it would take too long to find nine digits.
   | undecided
   // The answer is too large for a float.
   | overflow

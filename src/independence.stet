@@ -28,8 +28,7 @@ internal type ClearSquare {
 }
 
 // The basis's inverse in plain floats, with a column for each row in the rows' own order. An entry
-// that may be all error becomes 0, since mending could shrink one that should be 0 but never end
-// it.
+// that may be all error becomes 0, since mending only ever shrinks one that should be 0.
 internal fn ClearSquare.inverse(self) -> Grid {
   rows = @basis.given_rows()
   size = rows.size
