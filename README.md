@@ -84,7 +84,8 @@ The work is done in 32 digits, or more where a fit needs them, and rounded at th
   this limit or the covariance's, a change of scale or order can tip the result.
 - **A fit is also `:undecided` if it would take too long,** which is when it needs more than 13 million
   digits, divided by its unknowns and by the square root of its measurements. That's 400 digits for 1000
-  of each, and a measurement that's 10^100 times as precise as the rest needs about 130.
+  of each, which can take 20 minutes, and a measurement that's 10^100 times as precise as the rest needs
+  about 130.
 - **Your own rounding isn't undone.** The answers are for the numbers as given, so near those limits
   they can hang on the last digits. A fitted covariance is rounded too, and a distance is right for that
   rounded covariance. So it can be some percent off without a refusal: a line through 400 Unix

@@ -42,7 +42,7 @@ internal fn solve(slopes: Grid, measurements: [F64], take noise: Factor) -> Solu
 }
 
 // The work grows with the measurements, times the square of the unknowns, times the square of the
-// places. This allows 1000 of each 400 digits, which can take ten minutes.
+// places. This allows 1000 of each 400 digits, which can take 20 minutes.
 fn affordable_places(measurements: Size, unknowns: Size) -> Size {
   digits = 1.3e7 / (F64(measurements).sqrt() * F64(unknowns))
   (digits * 10.0.log2()).to_int() else panic("there's a measurement and an unknown")
