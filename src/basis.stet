@@ -6,6 +6,7 @@
 // pivot that has canceled is never used. A stand-in is kept in its place, and the inverse still
 // shows which columns need a larger scale.
 
+import ./grid { unsigned_dot }
 import ./wide { Wide, largest_size, subtract_multiple }
 
 // This is about 1e-27, which is safely above the rounding.
@@ -20,6 +21,10 @@ const least_gain = 1.05
 const most_exchanges = 100
 
 type Row = given(Size) | stand_in(Size)
+
+fn Row.index(self) -> Size? {
+  if self is :given(i) { i } else { none }
+}
 
 type Exchanges {
   // Each given row counts as if it were multiplied by this, which makes its sizes add up to 1. Then
@@ -42,7 +47,26 @@ internal data Basis {
 }
 
 // Each row's largest number should be near 1, or 0.
-internal fn Basis.of(columns: [List<F64>]) -> Basis {
+internal fn Basis.of(columns: [List<F64>]) -> Basis { Exchanges.settled(columns).basis() }
+
+// Goes on to the rows whose rounding would move the most uncertain unknown least. That's slower,
+// and seldom gains a factor of 2, so it only matters for columns that are on the edge of dependent.
+internal fn Basis.surest(columns: [List<F64>], uncertainties: [F64]) -> Basis {
+  var exchanges = Exchanges.settled(columns)
+  unknown = uncertainties.find_max_by(uncertainty => uncertainty) else panic("there's a column")
+  costs = List.filled_by(columns[0].size, i => {
+    exchanges.evening[i] * unsigned_dot(columns.map(column => column[i]), uncertainties)
+  })
+
+  for _ in 0..most_exchanges * columns.size {
+    (k, i) = exchanges.cheapest(unknown, costs) else break
+    exchanges.exchange(k, i)
+  }
+
+  exchanges.basis()
+}
+
+fn Exchanges.settled(columns: [List<F64>]) -> Exchanges {
   var exchanges = Exchanges.new(columns)
   for _ in 0..most_exchanges * columns.size {
     k = exchanges.next_to_leave() else break
@@ -50,11 +74,11 @@ internal fn Basis.of(columns: [List<F64>]) -> Basis {
     exchanges.exchange(k, i)
   }
 
-  Basis {
-    rows: exchanges.picked.map(row => if row is :given(i) { some(i) } else { none }),
-    inverse: exchanges.inverse(),
-    pivots: exchanges.pivots,
-  }
+  exchanges
+}
+
+fn Exchanges.basis(self) -> Basis {
+  Basis { rows: @picked.map(row => row.index()), inverse: @inverse(), pivots: @pivots }
 }
 
 fn Exchanges.new(columns: [List<F64>]) -> Exchanges {
@@ -83,6 +107,38 @@ fn Exchanges.next_to_leave(self) -> Size? {
     gain = largest_size(@shares[k])
     if gain > 2.0 and row is :given(_) { return k }
     if gain > to_beat { (best, to_beat) = (k, gain) }
+  }
+
+  best
+}
+
+// The unknown is a sum of the picked rows, and each costs its weight times its `costs` entry. This
+// finds the exchange that lowers the total most, if any does. No stand-in may be among the picked.
+fn Exchanges.cheapest(self, unknown: Size, costs: [F64]) -> (Size, Size)? {
+  own = @others.find(:stand_in(unknown)) else panic("no stand-in was kept")
+  weights = @shares.map(shares => shares[own].high)
+  prices = @picked.map(row => costs[row.index() else panic("no stand-in was kept")])
+  var best: (Size, Size)? = none, to_beat = 0.999 * unsigned_dot(weights, prices)
+  for i, row in @others {
+    price = costs[row.index() else continue]
+    shares = @shares.map(shares => shares[i].high)
+
+    // As row i is given more weight, each picked row's passes through 0 at some step. The total is
+    // least at the median of those steps, with the step 0 for row i itself.
+    var steps: List<(F64, F64, Size?)> = [(0.0, price, none)]
+    for k, share in shares {
+      if share != 0.0 { steps.push((weights[k] / share, share.abs() * prices[k], k)) }
+    }
+
+    var rest = steps.sum(step => step.1) / 2.0
+    for (step, pull, leaving) in steps.sorted_by(step => step.0) {
+      rest -= pull
+      if rest > 0.0 { continue }
+      after = List.filled_by(shares.size, k => weights[k] - step * shares[k])
+      total = step.abs() * price + unsigned_dot(after, prices)
+      if total < to_beat and leaving is some(k) { (best, to_beat) = ((k, i), total) }
+      break
+    }
   }
 
   best

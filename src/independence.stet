@@ -73,6 +73,14 @@ internal fn find_clear_square(
 
     if cancels_within(even, basis, rounding) { return none }
 
+    if is_accurate and attempt <= bold_attempts and row_shifts.size > columns.size {
+      surest = Basis.surest(even, uncertainties)
+      product = Product.of(even, surest)
+      if product.stays_invertible(rounding) {
+        return ClearSquare { basis: surest, row_shifts, column_shifts, product }
+      }
+    }
+
     var moves = uncertainties.map(uncertainty => uncertainty.frexp().1)
     if attempt >= bold_attempts {
       // If the columns all move about alike, another attempt would pick among much the same rows.

@@ -1,3 +1,5 @@
+import random
+
 fn is_clear(columns: [List<F64>]) -> Bool {
   rounding = 4.0 * F64(columns.size) * F64.epsilon()
   find_clear_square(columns, columns.map(_ => 0), rounding) is not none
@@ -49,4 +51,31 @@ test "columns that are dependent, or nearly so, are settled without another atte
   expect not cancels_within(nearly, basis, 8.0 * F64.epsilon())
   expect Product.of(nearly, basis).fails_at_any_scale(17.0 * F64.epsilon())
   expect not Product.of(nearly, basis).fails_at_any_scale(15.0 * F64.epsilon())
+}
+
+test "on the edge of dependent, columns are clear if any square of their rows is" {
+  size = each(3, 4, 6)
+  var rng = random.new(each(1..=20))
+
+  // The last column is the sum of the others, but for errors near the limit.
+  var columns = List.filled_by(size - 1, _ => List.filled_by(size + 1, _ => rng.float() - 0.5))
+  columns.push(List.filled_by(size + 1, i => {
+    columns.sum(column => column[i]) + 1e-12 * (rng.float() - 0.5)
+  }))
+
+  for step in 0..40 {
+    share = 1e-14 * 1.1.powi(step)
+    is_any_clear = some_square_is_clear(columns, 1.01 * share)
+    expect find_clear_square(columns, columns.map(_ => 0), share) is not none or not is_any_clear
+  }
+}
+
+// There's one row more than a square has.
+fn some_square_is_clear(columns: [List<F64>], share: F64) -> Bool {
+  for left_out in 0..=columns.size {
+    square = columns.map(column => column[..left_out] + column[left_out + 1..])
+    if Product.of(square, Basis.of(square)).stays_invertible(share) { return true }
+  }
+
+  false
 }
