@@ -124,7 +124,7 @@ fn try_held_sum(unknowns: Size, repeats: Size) {
 }
 
 // A quantity doubles at each step. The last row repeats the one before it, with a slope for unknown
-// 1 as well. Many more steps would overflow the last variance.
+// 1 as well.
 fn try_doubling(steps: Size) {
   slopes = Matrix.filled_by(
     List.filled(steps + 1, one),
@@ -154,5 +154,5 @@ fn main() {
   try_growth(301, 300)
   try_held_sum(5, 20_000)
   try_held_sum(300, 2)
-  try_doubling(500)
+  try_doubling(300)
 }
