@@ -100,6 +100,30 @@ test "a power of a rate has the power of its dimension" {
   expect "{rate.power(3)}" == "1 1/s^3  1.5 1/s^2\n0 1/s^4  1 1/s^3"
 }
 
+test "fractional exponents carry through a determinant and powers" {
+  root = second.power(1, 2)
+  matrix = Matrix.from_table([
+    [:given(2.0, root.inverse()), :given(1.0, root)],
+    [:blank, :given(2.0, root.inverse())],
+  ])
+
+  expect matrix.determinant() == Quantity(4.0, second.inverse())
+  expect "{matrix.power(-2)}" == "0.25 s  -0.25 s^2\n0       0.25 s"
+  expect "{matrix.power(0)}" == "1      0 s\n0 1/s  1"
+}
+
+test "a matrix with a NaN has a determinant of NaN and no inverse, but has the power 0" {
+  matrix = Matrix([second, one], [second, one], [[1.0, 2.0], [3.0, F64.nan()]])
+  expect matrix.determinant().value_in(one).is_nan()
+  expect matrix.power(-1) fails :not_finite
+  expect "{matrix.power(0)}" == "1      0 s\n0 1/s  1"
+}
+
+test "a power that overflows may have NaNs in its other entries" {
+  values = Matrix([one, one], [one, one], [[2.0, 0.0], [0.0, 1.0]]).power(2048).values()
+  expect values[0][0] == F64.infinity() and values[0][1].is_nan() and values[1][0].is_nan()
+}
+
 test "a covariance has an inverse, but no square" {
   covariance = Matrix([meter, speed], [meter.inverse(), speed.inverse()], [[4.0, 0.0], [0.0, 1.0]])
   expect covariance.power(1) == covariance and covariance.power(-1) == covariance.inverse()

@@ -214,6 +214,10 @@ test "a distance is refused only if it overflows itself" {
   expect plain([[1e-300]]).squared_distance(plain_vector([1e300])) fails :overflow
 }
 
+test "a distance that's too small for a float is 0" {
+  expect in_square_meters([[1.0]]).squared_distance(Vector.of([Quantity(1e-200, meter)])) == 0.0
+}
+
 test "noise is as far away as the pure numbers that it was made from" {
   size = each(1, 2, 3, 6, 10)
   var rng = random.new(u64(size))

@@ -44,7 +44,34 @@ test "a position and a speed are fitted to sightings of both" {
   expect slopes().apply(fit.state).dimensions() == sighted
 }
 
-test "one mistake in those sightings is named" {
+test "a very precise sighting holds a position and a speed together, under either kind of noise" {
+  dimensions = [meter, speed, meter]
+  precise = vector_of([1.0, 1.0, 1e-30], dimensions)
+  noise: Noise = each(:deviations(precise), :covariance(Matrix.covariance(precise)))
+  fit = Matrix(dimensions, [meter, speed], [[1.0, 0.0], [0.0, 1.0], [1.0, 2.0]])
+    .fit(vector_of([1.0, 2.0, 10.0], dimensions), noise)
+  expect "{fit.state}" == "[2 m, 4 m/s]" and fit.misfit == 5.0
+  expect "{fit.covariance}" == "0.8 m^2     -0.4 m^2/s\n-0.4 m^2/s  0.2 m^2/s^2"
+}
+
+test "a measurement whose slopes are all 0 counts only in the misfit" {
+  fit = plain([[1.0, 0.0], [0.0, 1.0], [0.0, 0.0]])
+    .fit(plain_vector([1.0, 2.0, 3.0]), :deviations(plain_vector([1.0, 1.0, 2.0])))
+  expect fit.state == plain_vector([1.0, 2.0]) and fit.misfit == 2.25
+  expect fit.covariance == Matrix.identity([one, one])
+}
+
+test "an unknown whose slopes are all 0 is undecided" {
+  expect plain([[1.0, 0.0], [2.0, 0.0], [3.0, 0.0]])
+    .fit(plain_vector([1.0, 2.0, 3.0]), :deviations(plain_vector([1.0, 1.0, 2.0]))) fails :undecided
+}
+
+test "a variance that's too small for a float is 0" {
+  fit = plain([[1.0], [1.0]]).fit(meters([1.0, 1.0]), :deviations(meters([1e-200, 1e-200])))
+  expect fit.state == meters([1.0]) and fit.misfit == 0.0 and "{fit.covariance}" == "0 m^2"
+}
+
+test "one mistake in the sightings is named" {
   in_meters: Noise = :deviations(meters([1.0, 1.0, 1.0]))
   expect slopes().fit(sightings(), in_meters) fails :unlike_deviation(2, speed, meter)
   expect slopes().fit(meters([0.0, 10.0, 2.0]), in_meters) fails :unlike_slopes(2, meter, speed)

@@ -138,3 +138,13 @@ test "a refusal reads as a sentence, and is for sizes before dimensions" {
   (short, tall) = (timed.transposed(), wide.transposed())
   expect refusal(() => short.beside(tall)) == "a 2x1 matrix can't go beside a 3x1 one"
 }
+
+test "a blank that was filled in keeps its dimension, and may be part of a conflict" {
+  motion = Matrix.from_table([[:given(1.0, one), :given(2.0, second)], [:blank, :given(1.0, one)]])
+  clashing = Matrix([second, meter], [one], [[3.0], [4.0]])
+  expect refusal(() => motion.beside(clashing))
+    == "these dimensions conflict: (1, 2) is m, (0, 2) is s, (0, 0) is 1, (1, 0) is 1/s. "
+      + "The others would make the first 1"
+  expect "{motion.beside(Matrix([second, one], [one], [[3.0], [4.0]]))}"
+    == "1      2 s  3 s\n0 1/s  1    4"
+}
