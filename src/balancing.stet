@@ -1,27 +1,18 @@
 // Elimination picks its pivots by size, but it means nothing to say that 2 m is larger than 1 s.
 // What can be compared is the terms of the determinant, which all have one dimension. So this finds
 // the largest term, by the Hungarian method, and scales the rows and columns until each of its
-// factors is near 1 and no entry is larger. The scales are powers of two, so they round nothing.
+// factors is near 1 and no entry is larger.
 
 import ./centering { Standing }
 import ./grid { Grid, unsigned_dot }
+import ./scaling { Scale }
 
-// The entry (i, j) is to be multiplied by 2^(row_shifts[i] + column_shifts[j]).
 internal data Balance {
-  row_shifts: List<Int>,
-  column_shifts: List<Int>,
+  scale: Scale,
   // For each column, the row that has its factor of the largest term.
   matched_rows: List<Size>,
   // For each row, how it competes to be a pivot.
   standings: List<Standing>,
-}
-
-internal fn Balance.apply(self, grid: Grid) -> Grid {
-  Grid.filled_by(
-    grid.height,
-    grid.width,
-    (i, j) => grid.at(i, j).ldexp(@row_shifts[i] + @column_shifts[j]),
-  )
 }
 
 // A column stands with the row that it's matched with.
@@ -38,15 +29,6 @@ internal fn Balance.columns_by_block(self) -> List<Size> {
   })
 }
 
-// Turns the balanced grid's inverse into the grid's own.
-internal fn Balance.undo_in_inverse(self, inverse: Grid) -> Grid {
-  Grid.filled_by(
-    inverse.height,
-    inverse.width,
-    (i, j) => inverse.at(i, j).ldexp(@column_shifts[i] + @row_shifts[j]),
-  )
-}
-
 // The largest term is a poor guide if the large terms cancel, and the balanced grid can then be
 // nearly singular though the grid isn't. Even a very rough inverse shows a better scale. This gives
 // each column its row sum in |inverse| |balanced|, which is a step toward the scale with the least
@@ -56,8 +38,10 @@ internal fn Balance.refitted(self, balanced: Grid, inverse: Grid) -> Balance? {
   rows = unsigned_times(balanced, columns)
   if not (rows + columns).all(size => size.is_finite()) { return none }
   Balance {
-    row_shifts: List.filled_by(rows.size, i => @row_shifts[i] - rows[i].frexp().1),
-    column_shifts: List.filled_by(columns.size, j => @column_shifts[j] + columns[j].frexp().1),
+    scale: Scale {
+      rows: List.filled_by(rows.size, i => @scale.rows[i] - rows[i].frexp().1),
+      columns: List.filled_by(columns.size, j => @scale.columns[j] + columns[j].frexp().1),
+    },
     matched_rows: @matched_rows,
     // The shifts now hold all that's known of the rows' weights.
     standings: @standings.map(standing => Standing { ..standing, log_weight: 0.0 }),
@@ -96,8 +80,10 @@ internal fn balance(grid: Grid) -> Balance? {
   matched_rows = matching.rows.map(row => row else panic("each row took a column of its own"))
   by_column = centering.standings(matched_rows.map(row => matching.gaps_in_doublings(row)))
   Balance {
-    row_shifts: matching.row_shifts.map(shift => shift.floor_div(steps_per_doubling)),
-    column_shifts: matching.column_shifts.map(shift => shift.floor_div(steps_per_doubling)),
+    scale: Scale {
+      rows: matching.row_shifts.map(shift => shift.floor_div(steps_per_doubling)),
+      columns: matching.column_shifts.map(shift => shift.floor_div(steps_per_doubling)),
+    },
     matched_rows,
     standings: List.filled_by(
       size,
@@ -110,6 +96,7 @@ internal fn balance(grid: Grid) -> Balance? {
 type Matching {
   // The logarithm of each entry's size, or none for a zero.
   magnitudes: List<Int?>,
+  // Like the magnitudes, these are counted in steps.
   row_shifts: List<Int>,
   column_shifts: List<Int>,
   // The row that each column is matched with.

@@ -5,11 +5,11 @@ test "no entry ends up above 1, and the matched ones are near it" (size: Order, 
   found = balance(grid)
   expect (found is not none) == has_term(grid, [])
 
-  Balance { row_shifts, column_shifts, matched_rows, .. } = found else return
+  Balance { scale, matched_rows, .. } = found else return
   expect matched_rows.sorted() == List.filled_by(size, i => i)
   for i in 0..size {
     for j in 0..size {
-      scaled = grid.at(i, j).ldexp(row_shifts[i] + column_shifts[j]).abs()
+      scaled = grid.at(i, j).ldexp(scale.rows[i] + scale.columns[j]).abs()
       expect scaled <= 1.0 and (matched_rows[j] != i or scaled >= 0.25)
     }
   }

@@ -8,6 +8,7 @@ import ./errors { MatrixError }
 import ./grid { Grid, add_multiple, unsigned_dot }
 import ./independence { ClearSquare, find_clear_square }
 import ./refinement
+import ./scaling { Scale }
 
 // A balanced grid with its rows and columns reordered, as the product of a lower and an upper
 // triangle.
@@ -135,7 +136,7 @@ const most_attempts = 8
 fn best_attempt(grid: Grid, first: Balance) -> (Attempt?, Bool) {
   var best: Attempt? = none, balance = copy first
   for _ in 0..most_attempts {
-    balanced = balance.apply(grid)
+    balanced = balance.scale.apply(grid)
     latest = attempt(balanced, balance) else break
     if latest.is_sound(balanced) { return (latest, true) }
 
@@ -149,8 +150,7 @@ fn best_attempt(grid: Grid, first: Balance) -> (Attempt?, Bool) {
 
 // Returns none if rounding the grid's own entries could make it singular.
 fn wide_attempt(grid: Grid, first: Balance) -> ClearSquare? {
-  columns = List.filled_by(grid.width, j => List.filled_by(grid.height, i => grid.at(i, j)))
-  find_clear_square(columns, first.column_shifts, rounding_for(grid.width))
+  find_clear_square(grid, first.scale.columns, rounding_for(grid.width))
 }
 
 // A change to the entry (i, j) changes the determinant in proportion to the inverse's (j, i), and
@@ -177,28 +177,13 @@ internal fn determinant(grid: Grid) -> F64 {
 
   Attempt { factors, .. } = best else return 0.0
   Factors { rows, row_order, column_order, balance } = factors
-  shift = balance.row_shifts.sum() + balance.column_shifts.sum()
   pivots = List.filled_by(rows.size, k => rows[k][k])
-  sign_of(row_order) * sign_of(column_order) * product_of(pivots, -shift)
+  sign_of(row_order) * sign_of(column_order) * balance.scale.undo_in_determinant(pivots)
 }
 
 fn wide_determinant(grid: Grid, first: Balance) -> F64? {
   square = try wide_attempt(grid, first)
-  shift = square.row_shifts.sum() + square.column_shifts.sum()
-  sign_of(square.basis.given_rows()) * product_of(square.basis.pivots, -shift)
-}
-
-// Multiplies the values together, and by 2 to this power. The power of two is kept apart, so that
-// only the final answer can overflow or underflow.
-fn product_of(values: [F64], take power: Int) -> F64 {
-  var fraction = 1.0
-  for value in values {
-    (next, shift) = (fraction * value).frexp()
-    fraction = next
-    power += shift
-  }
-
-  fraction.ldexp(power)
+  sign_of(square.basis.given_rows()) * square.scale.undo_in_determinant(square.basis.pivots)
 }
 
 // Returns 1 for an even permutation, and -1 for an odd one.
@@ -222,13 +207,12 @@ internal fn inverse(grid: Grid) -> Grid fails MatrixError {
 fn plain_inverse(grid: Grid, first: Balance) -> Grid? {
   best = try best_attempt(grid, first).0
   if not best.error.is_finite() { return none }
-  checked_inverse(grid, best.factors.balance, best.inverse)
+  checked_inverse(grid, best.factors.balance.scale, best.inverse)
 }
 
 fn wide_inverse(grid: Grid, first: Balance) -> Grid? {
   square = try wide_attempt(grid, first)
-  balance = Balance { ..first, row_shifts: square.row_shifts, column_shifts: square.column_shifts }
-  checked_inverse(grid, balance, square.inverse())
+  checked_inverse(grid, square.scale, square.inverse())
 }
 
 // Undoes the swaps in the inverse of L U. The grid's rows are the inverse's columns, and vice
@@ -243,13 +227,13 @@ fn Factors.in_grid_order(self, inverse: [List<F64>]) -> Grid {
   Grid { height: size, width: size, values }
 }
 
-// Turns a guess at the balanced grid's inverse into a checked inverse of the grid.
-fn checked_inverse(grid: Grid, balance: Balance, guess: Grid) -> Grid? {
-  // Balancing can make an entry of the inverse underflow, which only shows in the grid's own scale.
-  if refinement.refine(grid, balance.undo_in_inverse(guess)) is some(checked) { return checked }
+// Turns a guess at the scaled grid's inverse into a checked inverse of the grid.
+fn checked_inverse(grid: Grid, scale: Scale, guess: Grid) -> Grid? {
+  // Scaling can make an entry of the inverse underflow, which only shows in the grid's own scale.
+  if refinement.refine(grid, scale.undo_in_inverse(guess)) is some(checked) { return checked }
 
   // But in that scale, the check can overflow.
-  balance.undo_in_inverse(try refinement.refine(balance.apply(grid), guess))
+  scale.undo_in_inverse(try refinement.refine(scale.apply(grid), guess))
 }
 
 // The rows of the inverse of L U.

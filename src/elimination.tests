@@ -5,12 +5,12 @@ import random
 
 fn first_attempt(grid: Grid) -> Attempt {
   balance = balancing.balance(grid) else panic("the grid isn't singular")
-  attempt(balance.apply(grid), balance) else panic("the grid isn't singular")
+  attempt(balance.scale.apply(grid), balance) else panic("the grid isn't singular")
 }
 
 fn unchecked_inverse(grid: Grid) -> Grid {
   first = first_attempt(grid)
-  first.factors.balance.undo_in_inverse(first.inverse)
+  first.factors.balance.scale.undo_in_inverse(first.inverse)
 }
 
 fn at_another_scale(base: Grid, edit rng: random.Rng) -> Grid {
@@ -80,7 +80,7 @@ test "an ordinary grid needs only one attempt" {
   var rng = random.new(each(1..=3))
   grid = at_another_scale(Grid.filled_by(size, size, (_, _) => rng.float() - 0.5), edit rng)
   first = first_attempt(grid)
-  expect first.is_sound(first.factors.balance.apply(grid))
+  expect first.is_sound(first.factors.balance.scale.apply(grid))
 }
 
 test "a chain of nearly singular blocks is clear of rounding at the first attempt" {

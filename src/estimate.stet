@@ -19,8 +19,7 @@ internal data Problem {
 }
 
 internal fn Problem.new(slopes: Grid, measurements: [F64], take noise: Factor) -> Problem {
-  var columns =
-    List.filled_by(slopes.width, j => List.filled_by(slopes.height, i => slopes.at(i, j)))
+  var columns = slopes.columns()
   columns.push(copy measurements)
   shifts = columns.map(column => {
     var largest: Int? = none

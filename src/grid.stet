@@ -20,6 +20,10 @@ internal fn Grid.at(self, row: Size, column: Size) -> F64 { @values[row * @width
 
 internal fn Grid.row(self, row: Size) -> [F64] { @values[row * @width..(row + 1) * @width] }
 
+internal fn Grid.columns(self) -> List<List<F64>> {
+  List.filled_by(@width, column => List.filled_by(@height, row => @at(row, column)))
+}
+
 internal fn Grid.is_finite(self) -> Bool { @values.all(value => value.is_finite()) }
 
 // Finds the first NaN or infinity, by rows.

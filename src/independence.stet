@@ -7,6 +7,7 @@
 
 import ./basis { Basis }
 import ./grid { Grid, add_multiple }
+import ./scaling { Scale }
 import ./wide { Wide, largest_size, subtract_multiple, wide_epsilon }
 
 // An attempt brings the scale 12 to 27 powers of ten nearer, and a float's whole range is 632.
@@ -19,11 +20,10 @@ const bold_attempts = 4
 // If an unknown is more uncertain than this, the inverse may have fewer than 12 of its 32 digits.
 const most_uncertainty = 1e19
 
-// The basis is of the numbers after each is multiplied by 2 to its row's and its column's shifts.
+// The basis is of the grid at this scale.
 internal type ClearSquare {
   internal readonly basis: Basis,
-  internal readonly row_shifts: List<Int>,
-  internal readonly column_shifts: List<Int>,
+  internal readonly scale: Scale,
   product: Product,
 }
 
@@ -48,37 +48,30 @@ internal fn ClearSquare.inverse(self) -> Grid {
 // Finds rows that stay invertible if each number changes by the share `rounding` of its size. The
 // search starts from these shifts.
 internal fn find_clear_square(
-  columns: [List<F64>],
+  grid: Grid,
   take column_shifts: List<Int>,
   rounding: F64,
 ) -> ClearSquare? {
   for attempt in 1..=most_attempts {
-    row_shifts = evening_shifts(columns, column_shifts)
-    even = List.filled_by(columns.size, j => List.filled_by(row_shifts.size, i => {
-      columns[j][i].ldexp(row_shifts[i] + column_shifts[j])
-    }))
-
+    scale = Scale.with_even_rows(grid, column_shifts)
+    even = scale.apply(grid).columns()
     basis = Basis.of(even)
     uncertainties = basis.uncertainties()
     is_accurate = uncertainties.all(uncertainty => uncertainty < most_uncertainty)
     if is_accurate {
       product = Product.of(even, basis)
-      if product.stays_invertible(rounding) {
-        return ClearSquare { basis, row_shifts, column_shifts, product }
-      }
+      if product.stays_invertible(rounding) { return ClearSquare { basis, scale, product } }
 
       // No other rows could do better, if these are all there are.
-      if row_shifts.size == columns.size and product.fails_at_any_scale(rounding) { return none }
+      if grid.height == grid.width and product.fails_at_any_scale(rounding) { return none }
     }
 
     if cancels_within(even, basis, rounding) { return none }
 
-    if is_accurate and attempt <= bold_attempts and row_shifts.size > columns.size {
+    if is_accurate and attempt <= bold_attempts and grid.height > grid.width {
       surest = Basis.surest(even, uncertainties)
       product = Product.of(even, surest)
-      if product.stays_invertible(rounding) {
-        return ClearSquare { basis: surest, row_shifts, column_shifts, product }
-      }
+      if product.stays_invertible(rounding) { return ClearSquare { basis: surest, scale, product } }
     }
 
     var moves = uncertainties.map(uncertainty => uncertainty.frexp().1)
@@ -95,19 +88,6 @@ internal fn find_clear_square(
   }
 
   none
-}
-
-// The powers of two that bring each row's largest number near 1.
-fn evening_shifts(columns: [List<F64>], column_shifts: [Int]) -> List<Int> {
-  var largest = List<Int?>.filled(columns[0].size, none)
-  for j, column in columns {
-    for i, value in column {
-      power = value.frexp().1 + column_shifts[j]
-      if value != 0.0 { largest[i] = max(power, largest[i] else power) }
-    }
-  }
-
-  largest.map(power => -(power else 0))
 }
 
 // A basis's rows times its inverse: how far each entry misses the identity's, and what it would be

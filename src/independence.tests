@@ -1,8 +1,12 @@
 import random
 
+fn is_clear_within(columns: [List<F64>], share: F64) -> Bool {
+  grid = Grid.filled_by(columns[0].size, columns.size, (i, j) => columns[j][i])
+  find_clear_square(grid, columns.map(_ => 0), share) is not none
+}
+
 fn is_clear(columns: [List<F64>]) -> Bool {
-  rounding = 4.0 * F64(columns.size) * F64.epsilon()
-  find_clear_square(columns, columns.map(_ => 0), rounding) is not none
+  is_clear_within(columns, 4.0 * F64(columns.size) * F64.epsilon())
 }
 
 expect has_eigenvalues_under_one([[0.5, 1e100], [0.0, 0.5]])
@@ -66,7 +70,7 @@ test "on the edge of dependent, columns are clear if any square of their rows is
   for step in 0..40 {
     share = 1e-14 * 1.1.powi(step)
     is_any_clear = some_square_is_clear(columns, 1.01 * share)
-    expect find_clear_square(columns, columns.map(_ => 0), share) is not none or not is_any_clear
+    expect is_clear_within(columns, share) or not is_any_clear
   }
 }
 

@@ -26,9 +26,7 @@ internal fn solve(slopes: Grid, measurements: [F64], take noise: Factor) -> Solu
   // Each slope may be off by this share of its size, as one that was added up from the others is.
   rounding = 4.0 * F64(slopes.width) * F64.epsilon()
   shifts = problem.shifts[..slopes.width].map(shift => -shift)
-  if find_clear_square(problem.columns[..slopes.width], shifts, rounding) is none {
-    fail :undecided
-  }
+  if find_clear_square(slopes, shifts, rounding) is none { fail :undecided }
 
   most_places = affordable_places(slopes.height, slopes.width)
   solution = read_solution(accurate_estimate(problem, most_places) else fail :undecided)
