@@ -5,11 +5,14 @@ import big { Integer }
 import ./wholes { Wholes }
 import ./wide { Wide }
 
+// A float from 0.5 up to 1 has this many places, so they hold it exactly.
+internal const float_places = 53
+
 // Rounds a finite value down to this many places.
 internal fn of_float(value: F64, places: Int) -> Integer {
   (fraction, power) = value.frexp()
-  digits = Integer.from_float(fraction.ldexp(53)) else panic("the value is finite")
-  shift = power + places - 53
+  digits = Integer.from_float(fraction.ldexp(float_places)) else panic("the value is finite")
+  shift = power + places - float_places
   if shift >= 0 { digits.shl(shift) } else { digits.shr(-shift) }
 }
 
@@ -28,12 +31,12 @@ internal fn quotient(number: Integer, divisor: Integer) -> Integer {
 }
 
 // A lower triangle with a positive diagonal. Each of `rows` stops short of that diagonal.
-internal type FixedFactor { rows: List<Wholes>, diagonal: List<Integer> }
+internal type FixedCholesky { rows: List<Wholes>, diagonal: List<Integer> }
 
 // Factors a symmetric matrix, of which only the lower half is read. The factor has half as many
 // places. Returns none if the matrix isn't positive definite, as far as those places show.
-internal fn FixedFactor.of(size: Size, entry_at: fn(Size, Size) -> Integer) -> FixedFactor? {
-  var factor = FixedFactor { rows: [], diagonal: [] }
+internal fn FixedCholesky.of(size: Size, entry_at: fn(Size, Size) -> Integer) -> FixedCholesky? {
+  var factor = FixedCholesky { rows: [], diagonal: [] }
   for i in 0..size {
     row = Wholes.of(factor.solve(j => entry_at(i, j)))
     rest = entry_at(i, i).sub(row.dot(row))
@@ -47,7 +50,7 @@ internal fn FixedFactor.of(size: Size, entry_at: fn(Size, Size) -> Integer) -> F
 
 // Applies the triangle's inverse to some values. The result has their places, less the triangle's.
 // Sums are exact, so each value is missed by less than its diagonal entry times the last place.
-internal fn FixedFactor.solve(self, value_at: fn(Size) -> Integer) -> List<Integer> {
+internal fn FixedCholesky.solve(self, value_at: fn(Size) -> Integer) -> List<Integer> {
   var solved = List<Integer>(), known = Wholes()
   for i, row in @rows {
     number = quotient(value_at(i).sub(row.dot(known)), @diagonal[i])

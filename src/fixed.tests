@@ -11,8 +11,8 @@ expect to_wide(of_float(1.0, 500).sub(of_float(1.0, 400)), 500)
 
 expect not to_wide(of_float(1.0, 1024), 0).rounded().is_finite()
 
-fn factor_of(rows: [List<F64>], places: Size) -> FixedFactor? {
-  FixedFactor.of(rows.size, (i, j) => of_float(rows[i][j], 2 * places))
+fn factor_of(rows: [List<F64>], places: Size) -> FixedCholesky? {
+  FixedCholesky.of(rows.size, (i, j) => of_float(rows[i][j], 2 * places))
 }
 
 test "a factor's inverse is applied" {
@@ -26,7 +26,7 @@ expect factor_of([[1.0], [2.0, 4.0]], 100) is none
 expect factor_of([[1.0], [2.0, 3.0]], 100) is none
 
 test "a matrix that's singular to 300 digits is factored, given enough places" {
-  factor = FixedFactor.of(2, (i, j) => { of_float(1.0, 4000).add(of_float(F64(i * j), 3000)) })
+  factor = FixedCholesky.of(2, (i, j) => { of_float(1.0, 4000).add(of_float(F64(i * j), 3000)) })
     else panic("it was refused")
   expect factor.solve(i => of_float(F64(i), 2000)) == [of_float(0.0, 0), of_float(1.0, 500)]
 }

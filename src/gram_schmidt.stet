@@ -54,9 +54,7 @@ internal fn estimate_quickly(problem: Problem) -> Estimate? {
 }
 
 fn whitened_column(problem: Problem, j: Size) -> Mixture {
-  var values =
-    List.filled_by(problem.height(), i => Wide(problem.columns[j][i].ldexp(problem.power(j, i))))
-  problem.noise.whiten(edit values)
+  values = problem.noise.whiten(problem.columns[j], -problem.shifts[j])
   Mixture { weights: List.filled(j, Wide(0.0)) + [Wide(1.0)], values }
 }
 

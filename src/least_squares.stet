@@ -1,24 +1,41 @@
-// The numbers of a fit. It's worked out in more and more digits, until its error is known to be
-// small.
+// The numbers of a distance, and of a fit, which makes a distance least. A fit is worked out in
+// more and more digits, until its error is known to be small.
 
-import ./cholesky { Factor }
 import ./errors { EstimateError }
 import ./estimate { Estimate, Problem }
 import ./gram_schmidt { estimate_quickly }
 import ./grid { Grid }
 import ./independence { find_clear_square }
 import ./normal_equations { estimate_to }
+import ./whitening { Whitener }
 import ./wide { dot, wide_places }
+
+// As a sum of squares, this can't be negative.
+internal fn squared_distance(values: [F64], noise: Whitener) -> F64 fails EstimateError {
+  claim if fails EstimateError(e) { e.fault() == :other_numbers }
+
+  check_finite(values)
+  errors = noise.whiten(values, shift: 0)
+  distance = dot(errors, errors).rounded()
+  if not distance.is_finite() { fail :overflow }
+  distance
+}
+
+fn check_finite(measurements: [F64]) fails EstimateError {
+  if measurements.find_where(value => not value.is_finite()) is some(i) {
+    fail :measurement_not_finite(i)
+  }
+}
 
 internal data Solution { state: List<F64>, misfit: F64, covariance: Grid }
 
-internal fn solve(slopes: Grid, measurements: [F64], take noise: Factor) -> Solution
+internal fn solve(slopes: Grid, measurements: [F64], take noise: Whitener) -> Solution
     fails EstimateError {
   require slopes.height == measurements.size
   claim if fails EstimateError(e) { e.fault() == :other_numbers }
 
   if slopes.find_not_finite() is some(at) { fail :slope_not_finite(at) }
-  cholesky.check_finite(measurements)
+  check_finite(measurements)
   if measurements.size < slopes.width { fail :undecided }
 
   problem = Problem(slopes, measurements, noise)

@@ -1,7 +1,7 @@
 // The last measurement is this large, and the others differ from it by less than a deviation.
 fn beside_large(large: F64) -> Problem {
   slopes = Grid { height: 3, width: 2, values: [0.0, 1.0, 1.0, 0.0, 1.0, 1.0] }
-  Problem(slopes, [1.0, large, large], Factor.of_deviations([1.0; 3]))
+  Problem(slopes, [1.0, large, large], Whitener.of_deviations([1.0; 3]))
 }
 
 test "an ordinary fit takes no more than 32 digits" {
@@ -20,7 +20,7 @@ expect affordable_places(1000, 1000) > 1330
 test "what can't be told from 0 is returned as 0" {
   // The second unknown is 0, and nothing is left over. The columns are at right angles.
   slopes = Grid { height: 3, width: 2, values: [3.0, 5.0, 7.0, 0.0, 5.0, -3.0] }
-  noise = Factor.of_deviations([0.3, each(0.7, 1e-40), 0.3])
+  noise = Whitener.of_deviations([0.3, each(0.7, 1e-40), 0.3])
   Solution { state, misfit, covariance } = solve(slopes, [3.0, 7.0, 5.0], noise)
   expect state == [1.0, 0.0] and misfit == 0.0 and covariance.at(0, 1) == 0.0
 }

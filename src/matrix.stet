@@ -3,7 +3,7 @@
 
 import unicode
 import ../model/powers
-import ./cholesky { Factor }
+import ./cholesky { Cholesky }
 import ./statistics { are_alike, are_deviations_of, is_state_for, is_symmetric, slopes_agree }
 import ./dimension { Dimension }
 import ./elimination
@@ -17,6 +17,7 @@ import ./loops { is_conflict, is_implied }
 import ./pattern { Pattern, can_multiply }
 import ./quantity { Quantity }
 import ./vector { Vector, is_outer_product }
+import ./whitening { Whitener }
 
 pub type Matrix { internal readonly pattern: Pattern, grid: Grid }
   where grid.height == pattern.rows.size and grid.width == pattern.columns.size
@@ -328,7 +329,7 @@ pub fn Matrix.factor(self) -> Matrix fails EstimateError {
     powers.dividing_by_one(row.exact())
   }
 
-  factor = Factor.of_covariance(@grid)
+  factor = Cholesky.of(@grid)
   Matrix {
     pattern: Pattern(rows, List.filled(rows.size, Dimension.one())),
     grid: Grid.filled_by(rows.size, rows.size, (row, column) => factor.at(row, column)),
@@ -346,9 +347,9 @@ pub fn Matrix.squared_distance(self, input: Vector) -> F64 fails EstimateError {
   }
 
   deviations = statistics.deviation_dimensions(@pattern)
-  factor = Factor.of_covariance(@grid)
+  whitener = Whitener.of_covariance(@grid)
   statistics.check_deviations(input.dimensions(), deviations)
-  factor.squared_distance(input.values())
+  least_squares.squared_distance(input.values(), whitener)
 }
 
 // The errors in some measurements. If they're independent, their standard deviations are enough.
@@ -383,14 +384,14 @@ pub fn Matrix.fit(self, measurements: Vector, noise: Noise) -> Fit fails Estimat
     (e.fault() == :sizes_or_dimensions) == not makes_sense
   }
 
-  (deviations, factor) = match noise {
+  (deviations, whitener) = match noise {
     :covariance(matrix) =>
-      (statistics.deviation_dimensions(matrix.pattern), Factor.of_covariance(matrix.grid))
-    :deviations(given) => (copy given.dimensions(), Factor.of_deviations(given.values()))
+      (statistics.deviation_dimensions(matrix.pattern), Whitener.of_covariance(matrix.grid))
+    :deviations(given) => (copy given.dimensions(), Whitener.of_deviations(given.values()))
   }
 
   dimensions = statistics.state_dimensions(@pattern, measurements.dimensions(), deviations)
-  solution = least_squares.solve(@grid, measurements.values(), factor)
+  solution = least_squares.solve(@grid, measurements.values(), whitener)
   entries = List.filled_by(dimensions.size, j => Quantity(solution.state[j], dimensions[j]))
   state = Vector.of(entries) catch _ { panic("the slopes have a column") }
   Fit {

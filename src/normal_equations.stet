@@ -3,22 +3,19 @@
 
 import big { Integer }
 import ./estimate { Estimate, Problem, Sizes }
-import ./fixed { FixedFactor }
+import ./fixed { FixedCholesky }
 import ./wholes { Wholes }
 import ./wide { Wide }
 
 // Returns none if the columns can't be told apart in this many places.
 internal fn estimate_to(problem: Problem, places: Size) -> Estimate? {
   (unknowns, shifts) = (problem.unknowns(), problem.shifts)
-  columns = problem.noise.whiten_to(
-    places,
-    unknowns + 1,
-    (j, i, wanted) => fixed.of_float(problem.columns[j][i], wanted + problem.power(j, i)),
-  )
+  noise = problem.noise.to_places(places)
+  columns = List.filled_by(unknowns + 1, j => noise.whiten(problem.columns[j], -shifts[j]))
 
   // The factor, and all that's solved with it, have `fine` places. Their products have `finest`.
   (fine, finest) = (2 * places, 4 * places)
-  factor = try FixedFactor.of(unknowns, (i, j) => columns[i].dot(columns[j]).shl(fine))
+  factor = try FixedCholesky.of(unknowns, (i, j) => columns[i].dot(columns[j]).shl(fine))
   measured = columns[unknowns]
   explained = Wholes.of(factor.solve(j => measured.dot(columns[j]).shl(fine)))
 

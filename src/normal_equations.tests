@@ -1,8 +1,8 @@
-import ./cholesky { Factor }
 import ./grid { Grid }
+import ./whitening { Whitener }
 
 // Two unknowns are measured as 1 and 2, and their sum as 6.
-fn held_sum(noise: Factor) -> Problem {
+fn held_sum(noise: Whitener) -> Problem {
   Problem(
     Grid { height: 3, width: 2, values: [1.0, 0.0, 0.0, 1.0, 1.0, 1.0] },
     [1.0, 2.0, 6.0],
@@ -14,13 +14,13 @@ test "an estimate is within its bound, and enough places make that as small as i
   deviations = [1.0, 1.0, 1e-60]
   problem = held_sum(
     if each(false, true) {
-      Factor.of_covariance(Grid.filled_by(3, 3, (i, j) => if i == j {
+      Whitener.of_covariance(Grid.filled_by(3, 3, (i, j) => if i == j {
         deviations[i].powi(2)
       } else {
         0.0
       }))
     } else {
-      Factor.of_deviations(deviations)
+      Whitener.of_deviations(deviations)
     }
   )
 
@@ -41,7 +41,7 @@ test "an estimate is within its bound, and enough places make that as small as i
 test "correlated noise counts against the bound, by its condition number" {
   // The factor is [[1, 0, 0], [1, 1e-5, 0], [0, 0, 1]].
   values: List<F64> = [1.0, 1.0, 0.0, 1.0, 1.0 + 1e-10, 0.0, 0.0, 0.0, 1.0]
-  problem = held_sum(Factor.of_covariance(Grid { height: 3, width: 3, values }))
+  problem = held_sum(Whitener.of_covariance(Grid { height: 3, width: 3, values }))
   expect problem.noise_condition.is_near(6.0.sqrt() * 1e5, 1.0)
   expect (estimate_to(problem, 100) else panic("there are enough places")).error.covariance.exp2()
     > 6e10.ldexp(-100)
