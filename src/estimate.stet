@@ -6,37 +6,39 @@
 
 import ./cholesky { Triangle }
 import ./grid { Grid, add_multiple }
+import ./scaling { evening_shift }
 import ./whitening { Whitener }
 import ./wide { Wide }
 
-// The columns are the slopes of each unknown, and then the measurements.
+// One unknown's slopes, or the measurements. They're worked on with a shift that brings the largest
+// near 1, once each is divided by its deviation.
+internal data Column { values: List<F64>, shift: Int }
+
+fn Column.new(take values: List<F64>, noise: Whitener) -> Column {
+  Column { shift: evening_shift(values, noise.shifts()), values }
+}
+
 internal data Problem {
-  columns: List<List<F64>>,
+  slopes: List<Column>,
+  measurements: Column,
   noise: Whitener,
+  // Each estimate's bound needs this, and it's slow to find.
   noise_condition: F64,
-  // Each value is worked on after it's divided by about its deviation, and by 2 to its column's
-  // shift. That brings each column's largest near 1, and rounds nothing.
-  shifts: List<Int>,
 }
 
 internal fn Problem.new(slopes: Grid, measurements: [F64], take noise: Whitener) -> Problem {
-  var columns = slopes.columns()
-  columns.push(copy measurements)
-  shifts = columns.map(column => {
-    var largest: Int? = none
-    for i, value in column {
-      power = value.frexp().1 + noise.shifts()[i]
-      if value != 0.0 { largest = max(power, largest else power) }
-    }
-
-    largest else 0
-  })
-
-  Problem { columns, noise_condition: condition_of(noise), noise, shifts }
+  var columns = List<Column>()
+  for values in take slopes.columns() { columns.push(Column(values, noise)) }
+  Problem {
+    slopes: columns,
+    measurements: Column(copy measurements, noise),
+    noise_condition: condition_of(noise),
+    noise,
+  }
 }
 
-internal fn Problem.unknowns(self) -> Size { @columns.size - 1 }
-internal fn Problem.height(self) -> Size { @columns[0].size }
+// The shift that takes unknown j from the shifted columns' answer to the real one.
+internal fn Problem.state_shift(self, j: Size) -> Int { @slopes[j].shift - @measurements.shift }
 
 internal data Estimate {
   state: List<F64>,
@@ -44,39 +46,46 @@ internal data Estimate {
   // For each unknown, how far it's moved by each of some independent errors of one deviation. So an
   // entry of the covariance is the dot product of two of these.
   spreads: List<List<Wide>>,
-  error: Error,
+  bound: ErrorBound,
 }
 
 // Each is a logarithm in base 2, so that it can't overflow.
-internal data Error {
+internal data ErrorBound {
   // How far an entry of the covariance may be off, as a share of its two deviations' product.
   covariance: F64,
   // How many deviations an unknown may be off by. The misfit's square root is within that too.
   state: F64,
 }
 
-// Logarithms in base 2 of sizes in the scaled problem. The lengths are those of the whitened
-// columns, and the residual is the misfit's square root.
-internal data Sizes { lengths: List<F64>, state: List<F64>, deviations: List<F64>, residual: F64 }
+// Logarithms in base 2 of sizes in the shifted and whitened problem.
+internal data Sizes {
+  slope_lengths: List<F64>,
+  measured_length: F64,
+  state: List<F64>,
+  deviations: List<F64>,
+  // The misfit's square root.
+  residual: F64,
+}
 
-internal fn Problem.error(self, sizes: Sizes, places: Size) -> Error {
+internal fn Problem.error_bound(self, sizes: Sizes, places: Size) -> ErrorBound {
+  (unknowns, height) = (@slopes.size, @measurements.values.size)
+
   // A step of arithmetic is off by up to 4 in the last place, and a sum takes a step for each term.
   step = 2.0 - F64(places)
   whitening = F64(terms_per_value(@noise)) * @noise_condition
-  column_error = step + (F64(@height() + 10) * F64(@columns.size) + whitening).log2()
+  column_error = step + (F64(height + 10) * F64(unknowns + 1) + whitening).log2()
   weight_error = step + (whitening * @noise_condition).log2()
 
   // A column's error matters as far as the column is moved by its unknown's deviation.
-  unknowns = @unknowns()
-  moves = List.filled_by(unknowns, j => sizes.lengths[j] + sizes.deviations[j])
+  moves = List.filled_by(unknowns, j => sizes.slope_lengths[j] + sizes.deviations[j])
   covariance = log_of_sum([column_error + log_of_sum(moves), weight_error])
 
   // The state is put off by the errors in the terms that predict the measurements, and by what's
   // left of the measurements when the columns are tilted toward it.
   terms =
-    List.filled_by(unknowns, j => sizes.lengths[j] + sizes.state[j]) + [sizes.lengths[unknowns]]
+    List.filled_by(unknowns, j => sizes.slope_lengths[j] + sizes.state[j]) + [sizes.measured_length]
   state = log_of_sum([column_error + log_of_sum(terms), covariance + sizes.residual])
-  Error { covariance, state: state + F64(@shifts[unknowns]) }
+  ErrorBound { covariance, state: state - F64(@measurements.shift) }
 }
 
 // The most terms that are added up to whiten one value.

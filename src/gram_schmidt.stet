@@ -3,59 +3,67 @@
 import ./estimate { Estimate, Problem, Sizes }
 import ./wide { Wide, dot, subtract_multiple, wide_places }
 
-// A sum of columns, each times its weight. Any columns beyond the weights are left out.
+// Values to which the slopes' columns have been added, each times its weight. Any columns beyond
+// the weights are left out.
 data Mixture { weights: List<Wide>, values: List<Wide> }
-
-fn Mixture.subtract(edit self, factor: Wide, other: Mixture) {
-  subtract_multiple(edit @weights[..other.weights.size], factor, other.weights)
-  subtract_multiple(edit @values, factor, other.values)
-}
 
 fn Mixture.divide(edit self, divisor: Wide) {
   for edit weight in @weights { weight = weight.per(divisor) }
   for edit value in @values { value = value.per(divisor) }
 }
 
+// Leaves this mixture at right angles to one whose length is 1.
+fn Mixture.remove_part_along(edit self, unit: Mixture) {
+  part = dot(@values, unit.values)
+  subtract_multiple(edit @weights[..unit.weights.size], part, unit.weights)
+  subtract_multiple(edit @values, part, unit.values)
+}
+
 // Returns none if the columns can't be told apart in that many digits.
 internal fn estimate_quickly(problem: Problem) -> Estimate? {
-  (unknowns, shifts) = (problem.unknowns(), problem.shifts)
-  var mixtures = List.filled_by(unknowns + 1, j => whitened_column(problem, j))
-  lengths = mixtures.map(mixture => log_of_length(mixture.values))
-  orthogonalize(edit mixtures)
+  Problem { slopes, measurements, noise, .. } = problem
+  unknowns = slopes.size
+  var units = List.filled_by(unknowns, j => Mixture {
+    weights: List.filled(j, Wide(0.0)) + [Wide(1.0)],
+    values: noise.whiten(slopes[j].values, slopes[j].shift),
+  })
 
-  // The last mixture is the measurements minus the slopes times the state. Each of the others'
-  // weights is an independent way for the state to be off by one deviation.
-  Mixture { weights, values } = mixtures[unknowns]
-  spreads = List.filled_by(
-    unknowns,
-    j => mixtures[..unknowns].map(unit => unit.weights.get(j) else Wide(0.0)),
-  )
+  slope_lengths = units.map(unit => log_of_length(unit.values))
+  orthogonalize(edit units)
 
+  // Each unit's weights are an independent way for the state to be off by one deviation.
+  spreads = List.filled_by(unknowns, j => units.map(unit => unit.weights.get(j) else Wide(0.0)))
   deviations = spreads.map(spread => log_of_length(spread))
   if not deviations.all(deviation => deviation.is_finite()) { return none }
+
+  // This ends as the measurements minus the slopes times the state, so its weights are the state's
+  // negatives.
+  var rest = Mixture {
+    weights: List.filled(unknowns, Wide(0.0)),
+    values: noise.whiten(measurements.values, measurements.shift),
+  }
+
+  measured_length = log_of_length(rest.values)
+  for unit in units { rest.remove_part_along(unit) }
   sizes = Sizes {
-    lengths,
-    state: weights[..unknowns].map(weight => weight.high.abs().log2()),
+    slope_lengths,
+    measured_length,
+    state: rest.weights.map(weight => weight.high.abs().log2()),
     deviations,
-    residual: log_of_length(values),
+    residual: log_of_length(rest.values),
   }
 
   // The shifts are undone before anything is squared, so that only the answer can overflow.
-  residuals = values.map(value => value.shifted(shifts[unknowns]))
+  residuals = rest.values.map(value => value.shifted(-measurements.shift))
   Estimate {
     state: List.filled_by(
       unknowns,
-      j => weights[j].negated().shifted(shifts[unknowns] - shifts[j]).rounded(),
+      j => rest.weights[j].negated().shifted(problem.state_shift(j)).rounded(),
     ),
     misfit: dot(residuals, residuals).rounded(),
-    spreads: List.filled_by(unknowns, j => spreads[j].map(value => value.shifted(-shifts[j]))),
-    error: problem.error(sizes, wide_places),
+    spreads: List.filled_by(unknowns, j => spreads[j].map(value => value.shifted(slopes[j].shift))),
+    bound: problem.error_bound(sizes, wide_places),
   }
-}
-
-fn whitened_column(problem: Problem, j: Size) -> Mixture {
-  values = problem.noise.whiten(problem.columns[j], -problem.shifts[j])
-  Mixture { weights: List.filled(j, Wide(0.0)) + [Wide(1.0)], values }
 }
 
 fn log_of_length(values: [Wide]) -> F64 {
@@ -64,18 +72,14 @@ fn log_of_length(values: [Wide]) -> F64 {
   total.log2() / 2.0
 }
 
-// Takes from each mixture what it has in common with those before it. All but the last are left
-// with a length of 1. This is the modified Gram-Schmidt process, whose answers Björck and Paige
-// showed to be exact for columns that are off by about as much as the sums are rounded.
+// Takes from each mixture what it has in common with those before it, and leaves it with a length
+// of 1. This is the modified Gram-Schmidt process, whose answers Björck and Paige showed to be
+// exact for columns that are off by about as much as the sums are rounded.
 fn orthogonalize(edit mixtures: [Mixture]) {
-  for k in 0..mixtures.size - 1 {
+  for k in 0..mixtures.size {
     mixtures[k].divide(dot(mixtures[k].values, mixtures[k].values).sqrt())
     for later in k + 1..mixtures.size {
-      mixtures.edit_two(
-        later,
-        k,
-        (mixture, unit) => mixture.subtract(dot(mixture.values, unit.values), unit),
-      )
+      mixtures.edit_two(later, k, (mixture, unit) => mixture.remove_part_along(unit))
     }
   }
 }

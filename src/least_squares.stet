@@ -42,7 +42,7 @@ internal fn solve(slopes: Grid, measurements: [F64], take noise: Whitener) -> So
 
   // Each slope may be off by this share of its size, as one that was added up from the others is.
   rounding = 4.0 * F64(slopes.width) * F64.epsilon()
-  shifts = problem.shifts[..slopes.width].map(shift => -shift)
+  shifts = problem.slopes.map(column => column.shift)
   if find_clear_square(slopes, shifts, rounding) is none { fail :undecided }
 
   most_places = affordable_places(slopes.height, slopes.width)
@@ -75,9 +75,9 @@ fn accurate_estimate(problem: Problem, most_places: Size) -> Estimate? {
     // If the covariance may have no right digits, neither may the bound, so this is only a guess.
     var wanted = 2 * places
     if latest is some(found) {
-      missing = max(found.error.covariance, found.error.state) - tolerance
+      missing = max(found.bound.covariance, found.bound.state) - tolerance
       if missing <= 0.0 { return found }
-      if found.error.covariance < 0.0 {
+      if found.bound.covariance < 0.0 {
         wanted = places + spare_places + (missing.to_int() else panic("the bound is finite"))
       }
     }
@@ -89,11 +89,11 @@ fn accurate_estimate(problem: Problem, most_places: Size) -> Estimate? {
 }
 
 fn read_solution(found: Estimate) -> Solution {
-  Estimate { state, misfit, spreads, error } = found
+  Estimate { state, misfit, spreads, bound } = found
   half =
     List.filled_by(state.size, i => spreads[..=i].map(other => dot(spreads[i], other).rounded()))
   deviations = List.filled_by(state.size, j => half[j][j].sqrt())
-  (state_error, covariance_error) = (error.state.exp2(), error.covariance.exp2())
+  (state_error, covariance_error) = (bound.state.exp2(), bound.covariance.exp2())
   Solution {
     state: List.filled_by(state.size, j => unless_under(state[j], state_error * deviations[j])),
     misfit: unless_under(misfit, state_error * state_error),

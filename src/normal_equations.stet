@@ -9,14 +9,15 @@ import ./wide { Wide }
 
 // Returns none if the columns can't be told apart in this many places.
 internal fn estimate_to(problem: Problem, places: Size) -> Estimate? {
-  (unknowns, shifts) = (problem.unknowns(), problem.shifts)
+  Problem { slopes, measurements, .. } = problem
+  unknowns = slopes.size
   noise = problem.noise.to_places(places)
-  columns = List.filled_by(unknowns + 1, j => noise.whiten(problem.columns[j], -shifts[j]))
+  columns = slopes.map(column => noise.whiten(column.values, column.shift))
+  measured = noise.whiten(measurements.values, measurements.shift)
 
   // The factor, and all that's solved with it, have `fine` places. Their products have `finest`.
   (fine, finest) = (2 * places, 4 * places)
   factor = try FixedCholesky.of(unknowns, (i, j) => columns[i].dot(columns[j]).shl(fine))
-  measured = columns[unknowns]
   explained = Wholes.of(factor.solve(j => measured.dot(columns[j]).shl(fine)))
 
   // Rounding can take a misfit of 0 a little below that.
@@ -28,11 +29,12 @@ internal fn estimate_to(problem: Problem, places: Size) -> Estimate? {
     spread = Wholes.of(numbers)
     state.push(spread.dot(explained))
     variances.push(spread.dot(spread))
-    spreads.push(numbers.map(number => fixed.to_wide(number, fine + shifts[j])))
+    spreads.push(numbers.map(number => fixed.to_wide(number, fine - slopes[j].shift)))
   }
 
   sizes = Sizes {
-    lengths: columns.map(column => log_of(column.dot(column), fine) / 2.0),
+    slope_lengths: columns.map(column => log_of(column.dot(column), fine) / 2.0),
+    measured_length: log_of(measured.dot(measured), fine) / 2.0,
     state: state.map(value => log_of(value, finest)),
     deviations: variances.map(variance => log_of(variance, finest) / 2.0),
     residual: log_of(misfit, finest) / 2.0,
@@ -41,11 +43,11 @@ internal fn estimate_to(problem: Problem, places: Size) -> Estimate? {
   Estimate {
     state: List.filled_by(
       unknowns,
-      j => fixed.to_wide(state[j], finest + shifts[j] - shifts[unknowns]).rounded(),
+      j => fixed.to_wide(state[j], finest - problem.state_shift(j)).rounded(),
     ),
-    misfit: fixed.to_wide(misfit, finest - 2 * shifts[unknowns]).rounded(),
+    misfit: fixed.to_wide(misfit, finest + 2 * measurements.shift).rounded(),
     spreads,
-    error: problem.error(sizes, places),
+    bound: problem.error_bound(sizes, places),
   }
 }
 
