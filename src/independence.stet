@@ -14,8 +14,12 @@ import ./wide { Wide, largest_size, subtract_multiple, wide_epsilon }
 // Nearly all columns are settled, one way or the other, in the first two.
 const most_attempts = 50
 
-// After this many attempts, the search takes care not to go round in circles.
-const bold_attempts = 4
+// `Basis.surest` is slow, and only helps on the edge of dependent, so only this many attempts try
+// it.
+const attempts_with_surest = 4
+
+// From this attempt on, the search takes care not to go round in circles.
+const first_careful_attempt = 4
 
 // If an unknown is more uncertain than this, the inverse may have fewer than 12 of its 32 digits.
 const most_uncertainty = 1e19
@@ -52,42 +56,79 @@ internal fn find_clear_square(
   take column_shifts: List<Int>,
   rounding: F64,
 ) -> ClearSquare? {
-  for attempt in 1..=most_attempts {
+  for number in 1..=most_attempts {
     scale = Scale.with_even_rows(grid, column_shifts)
-    even = scale.apply(grid).columns()
-    basis = Basis.of(even)
-    uncertainties = basis.uncertainties()
-    is_accurate = uncertainties.all(uncertainty => uncertainty < most_uncertainty)
-    if is_accurate {
-      product = Product.of(even, basis)
-      if product.stays_invertible(rounding) { return ClearSquare { basis, scale, product } }
-
-      // No other rows could do better, if these are all there are.
-      if grid.height == grid.width and product.fails_at_any_scale(rounding) { return none }
-    }
-
-    if cancels_within(even, basis, rounding) { return none }
-
-    if is_accurate and attempt <= bold_attempts and grid.height > grid.width {
-      surest = Basis.surest(even, uncertainties)
-      product = Product.of(even, surest)
-      if product.stays_invertible(rounding) { return ClearSquare { basis: surest, scale, product } }
-    }
-
-    var moves = uncertainties.map(uncertainty => uncertainty.frexp().1)
-    if attempt >= bold_attempts {
-      // If the columns all move about alike, another attempt would pick among much the same rows.
-      if moves.all(move => (move - moves[0]).abs() <= 2) { return none }
-
-      // Columns can pass a huge uncertainty round among themselves forever. It drains away if only
-      // those that are too uncertain move, and only by their excess.
-      if not is_accurate { moves = moves.map(move => max(move + rounding.frexp().1, 0)) }
+    tries_surest = number <= attempts_with_surest
+    moves = match take attempt(grid, scale, rounding, tries_surest) {
+      :clear(square) => return square
+      :too_nearly_dependent => return none
+      :unsettled(uncertainties) if number < first_careful_attempt => bold_moves(uncertainties)
+      :unsettled(uncertainties) => try careful_moves(uncertainties, rounding)
     }
 
     for j, move in moves { column_shifts[j] += move }
   }
 
   none
+}
+
+// What an attempt at one scale shows.
+type Outcome =
+  | clear(ClearSquare)
+  // No other scale would find a clear square either.
+  | too_nearly_dependent
+  // Another scale might. These are the unknowns' uncertainties at this one.
+  | unsettled(List<F64>)
+
+fn attempt(grid: Grid, take scale: Scale, rounding: F64, tries_surest: Bool) -> Outcome {
+  columns = scale.apply(grid).columns()
+  basis = Basis.of(columns)
+  uncertainties = basis.uncertainties()
+  if is_accurate(uncertainties) {
+    product = Product.of(columns, basis)
+    if product.stays_invertible(rounding) { return :clear(ClearSquare { basis, scale, product }) }
+
+    // No other rows could do better, if these are all there are.
+    if grid.height == grid.width and product.fails_at_any_scale(rounding) {
+      return :too_nearly_dependent
+    }
+  }
+
+  if cancels_within(columns, basis, rounding) { return :too_nearly_dependent }
+
+  if tries_surest and is_accurate(uncertainties) and grid.height > grid.width {
+    surest = Basis.surest(columns, uncertainties)
+    product = Product.of(columns, surest)
+    if product.stays_invertible(rounding) {
+      return :clear(ClearSquare { basis: surest, scale, product })
+    }
+  }
+
+  :unsettled(uncertainties)
+}
+
+// Whether a basis with these uncertainties has an inverse that's worth testing.
+fn is_accurate(uncertainties: [F64]) -> Bool {
+  uncertainties.all(uncertainty => uncertainty < most_uncertainty)
+}
+
+// What to add to each column's shift, to bring its unknown's uncertainty near 1.
+fn bold_moves(uncertainties: [F64]) -> List<Int> {
+  uncertainties.map(uncertainty => uncertainty.frexp().1)
+}
+
+// Like `bold_moves`, but returns none if moving is no use.
+fn careful_moves(uncertainties: [F64], rounding: F64) -> List<Int>? {
+  // If the columns all move about alike, another attempt would pick among much the same rows.
+  moves = bold_moves(uncertainties)
+  if moves.all(move => (move - moves[0]).abs() <= 2) { return none }
+  if is_accurate(uncertainties) { return moves }
+
+  // Columns can pass a huge uncertainty round among themselves forever. It drains away if only
+  // those that are too uncertain move, and only by their excess. An uncertainty is too large once
+  // it's over 1 / rounding, since rounding could then move its unknown by more than 1.
+  bearable = -rounding.frexp().1
+  moves.map(move => max(move - bearable, 0))
 }
 
 // A basis's rows times its inverse: how far each entry misses the identity's, and what it would be

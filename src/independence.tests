@@ -83,3 +83,12 @@ fn some_square_is_clear(columns: [List<F64>], share: F64) -> Bool {
 
   false
 }
+
+test "a careful move is only of a column that's too uncertain, and only by its excess" {
+  rounding = 1.0.ldexp(-50)
+  uncertainties = [1.0, 1.0.ldexp(40), 1.0.ldexp(90)]
+  expect bold_moves(uncertainties) == [1, 41, 91]
+  expect careful_moves(uncertainties, rounding) == [0, 0, 42]
+  expect careful_moves(uncertainties[..2], rounding) == [1, 41]
+  expect careful_moves([8.0, 2.0, 32.0], rounding) is none
+}
