@@ -16,6 +16,10 @@ const stand_in_size: F64 = 1.0.ldexp(-90)
 // the rows hardly changes how good the pick is.
 const least_gain = 1.05
 
+// In the same way, `Basis.surest` only makes an exchange that leaves less than this share of its
+// cost. Otherwise rounding could have two equally good rows take turns.
+const most_cost_left = 0.999
+
 // Few bases take over three exchanges for each column. Rounding mustn't keep them going, and a pick
 // that's cut short is just a poorer one.
 const most_exchanges = 100
@@ -36,6 +40,9 @@ type Exchanges {
   shares: List<List<Wide>>,
   pivots: List<F64>,
 }
+
+// `picked[leaving]` and `others[entering]` trade places.
+data Exchange { leaving: Size, entering: Size }
 
 internal data Basis {
   // Each is none if a stand-in was kept.
@@ -59,8 +66,8 @@ internal fn Basis.surest(columns: [List<F64>], uncertainties: [F64]) -> Basis {
   })
 
   for _ in 0..most_exchanges * columns.size {
-    (k, i) = exchanges.cheapest(unknown, costs) else break
-    exchanges.exchange(k, i)
+    cheapest = exchanges.cheapest(unknown, costs) else break
+    exchanges.make(cheapest)
   }
 
   exchanges.basis()
@@ -69,9 +76,10 @@ internal fn Basis.surest(columns: [List<F64>], uncertainties: [F64]) -> Basis {
 fn Exchanges.settled(columns: [List<F64>]) -> Exchanges {
   var exchanges = Exchanges.new(columns)
   for _ in 0..most_exchanges * columns.size {
-    k = exchanges.next_to_leave() else break
-    i = exchanges.shares[k].find_max_by(share => share.high.abs()) else panic("a column has a row")
-    exchanges.exchange(k, i)
+    leaving = exchanges.next_to_leave() else break
+    entering = exchanges.shares[leaving].find_max_by(share => share.high.abs())
+      else panic("a column has a row")
+    exchanges.make(Exchange { leaving, entering })
   }
 
   exchanges
@@ -114,37 +122,58 @@ fn Exchanges.next_to_leave(self) -> Size? {
 
 // The unknown is a sum of the picked rows, and each costs its weight times its `costs` entry. This
 // finds the exchange that lowers the total most, if any does. No stand-in may be among the picked.
-fn Exchanges.cheapest(self, unknown: Size, costs: [F64]) -> (Size, Size)? {
+fn Exchanges.cheapest(self, unknown: Size, costs: [F64]) -> Exchange? {
   own = @others.find(:stand_in(unknown)) else panic("no stand-in was kept")
   weights = @shares.map(shares => shares[own].high)
   prices = @picked.map(row => costs[row.index() else panic("no stand-in was kept")])
-  var best: (Size, Size)? = none, to_beat = 0.999 * unsigned_dot(weights, prices)
-  for i, row in @others {
+  var best: Exchange? = none, to_beat = most_cost_left * unsigned_dot(weights, prices)
+  for entering, row in @others {
     price = costs[row.index() else continue]
-    shares = @shares.map(shares => shares[i].high)
+    shares = @shares.map(shares => shares[entering].high)
 
-    // As row i is given more weight, each picked row's passes through 0 at some step. The total is
-    // least at the median of those steps, with the step 0 for row i itself.
-    var steps: List<(F64, F64, Size?)> = [(0.0, price, none)]
+    // If the entering row is given the weight `step`, each picked row loses that times its share.
+    var crossings: List<Crossing> = [Crossing { step: 0.0, pull: price, leaving: none }]
     for k, share in shares {
-      if share != 0.0 { steps.push((weights[k] / share, share.abs() * prices[k], k)) }
+      if share == 0.0 { continue }
+      crossings.push(Crossing {
+        step: weights[k] / share,
+        pull: share.abs() * prices[k],
+        leaving: k,
+      })
     }
 
-    var rest = steps.sum(step => step.1) / 2.0
-    for (step, pull, leaving) in steps.sorted_by(step => step.0) {
-      rest -= pull
-      if rest > 0.0 { continue }
-      after = List.filled_by(shares.size, k => weights[k] - step * shares[k])
-      total = step.abs() * price + unsigned_dot(after, prices)
-      if total < to_beat and leaving is some(k) { (best, to_beat) = ((k, i), total) }
-      break
-    }
+    median = weighted_median(crossings) else continue
+    leaving = median.leaving else continue
+    after = List.filled_by(shares.size, k => weights[k] - median.step * shares[k])
+    total = median.step.abs() * price + unsigned_dot(after, prices)
+    if total < to_beat { (best, to_beat) = (Exchange { leaving, entering }, total) }
   }
 
   best
 }
 
-fn Exchanges.exchange(edit self, k: Size, i: Size) {
+// A step at which one row's weight passes through 0, so that the row isn't needed.
+data Crossing {
+  step: F64,
+  // The row costs this much, times the distance from that step.
+  pull: F64,
+  // Which picked row it is, or none for the entering row.
+  leaving: Size?,
+}
+
+// The total cost is least at the crossing that has half of the pull on each side.
+fn weighted_median(crossings: [Crossing]) -> Crossing? {
+  var rest = crossings.sum(crossing => crossing.pull) / 2.0
+  for crossing in crossings.sorted_by(crossing => crossing.step) {
+    rest -= crossing.pull
+    if not (rest > 0.0) { return crossing }
+  }
+
+  none
+}
+
+fn Exchanges.make(edit self, exchange: Exchange) {
+  (k, i) = (exchange.leaving, exchange.entering)
   @pivots.push(@shares[k][i].high * @evening_of(@picked[k]) / @evening_of(@others[i]))
   swap(edit @picked[k], edit @others[i])
   reciprocal = Wide(1.0).per(replace(edit @shares[k][i], Wide(1.0)))
