@@ -5,12 +5,12 @@ import random
 
 fn first_attempt(grid: Grid) -> Attempt {
   balance = balancing.balance(grid) else panic("the grid isn't singular")
-  attempt(balance.scale.apply(grid), balance) else panic("the grid isn't singular")
+  Attempt.of(balance.scale.apply(grid), balance) else panic("the grid isn't singular")
 }
 
 fn unchecked_inverse(grid: Grid) -> Grid {
   first = first_attempt(grid)
-  first.factors.balance.scale.undo_in_inverse(first.inverse)
+  first.balance.scale.undo_in_inverse(first.inverse)
 }
 
 fn at_another_scale(base: Grid, edit rng: random.Rng) -> Grid {
@@ -72,15 +72,14 @@ test "the same row replaces a pivot that has canceled, at any scale" {
 
   var rng = random.new(each(1..=50))
   grid = at_another_scale(Grid.filled_by(4, 4, (i, j) => rows[i][j]), edit rng)
-  expect first_attempt(grid).factors.row_order[1] == 2
+  expect first_attempt(grid).lu.row_order[1] == 2
 }
 
 test "an ordinary grid needs only one attempt" {
   size = each(1, 2, 6, 40, 200)
   var rng = random.new(each(1..=3))
   grid = at_another_scale(Grid.filled_by(size, size, (_, _) => rng.float() - 0.5), edit rng)
-  first = first_attempt(grid)
-  expect first.is_sound(first.factors.balance.scale.apply(grid))
+  expect first_attempt(grid).is_sound
 }
 
 test "a chain of nearly singular blocks is clear of rounding at the first attempt" {
