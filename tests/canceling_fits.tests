@@ -1,7 +1,7 @@
 // Fits whose plain answers are what's left when much larger numbers cancel.
 
 import dimensioned { Fit }
-import ./numbers { all_orders, plain, plain_vector }
+import ./helpers { all_orders, plain, plain_vector }
 
 data Rows { slopes: List<List<F64>>, measurements: List<F64>, deviations: List<F64> }
 

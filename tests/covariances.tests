@@ -4,7 +4,7 @@ import dimensioned { EstimateError, Matrix, Position, Quantity, RowCount, Shape,
 import random
 import dimensioned/units { hertz, meter, one, radian, second }
 import ./by_hand { Sample, all_samples }
-import ./numbers { expect_digits, plain, plain_vector, shuffled_order, square }
+import ./helpers { expect_digits, plain, plain_vector, shuffled_order, square }
 
 const area = meter.power(2)
 

@@ -3,7 +3,7 @@
 
 import dimensioned { Matrix }
 import random
-import ./numbers { square }
+import ./helpers { square, unsigned }
 
 // A triangle whose bands are the coefficients of (1 + weight x)^passes, with `feedback` in its far
 // corner. Its rows and columns are both listed in `order`.
@@ -39,11 +39,6 @@ fn Filter.inverse(self) -> Matrix {
 
 // Visits every row, if the size and the stride have no common factor.
 fn strided(size: Size, stride: Int) -> List<Int> { List.filled_by(size, i => i * stride % size) }
-
-fn unsigned(matrix: Matrix, least: F64 = 0.0) -> Matrix {
-  values = matrix.values()
-  square(values.size, (i, j) => max(values[i][j].abs(), least))
-}
 
 fn expect_accurate(filter: Filter) { expect_inverse_of(filter, filter.matrix().inverse()) }
 

@@ -4,15 +4,11 @@ import dimensioned {
   Dimension, EstimateError, Fit, Matrix, Noise, Position, Quantity, RowCount, Vector,
 }
 import dimensioned/units { meter, one, second }
-import ./numbers { expect_digits, plain, plain_vector }
-
-const speed = meter.per(second)
+import ./helpers { expect_digits, meters, plain, plain_vector, speed }
 
 fn vector_of(values: [F64], dimensions: [Dimension]) -> Vector {
   Vector.of(List.filled_by(values.size, i => Quantity(values[i], dimensions[i])))
 }
-
-fn meters(values: [F64]) -> Vector { plain_vector(values).scaled(Quantity(1.0, meter)) }
 
 fn expect_fit(fit: Fit, state: Vector, misfit: F64, covariance: [List<F64>]) {
   expect_digits(fit.state.as_column(), state.as_column())

@@ -3,7 +3,7 @@
 
 import dimensioned { Matrix }
 import random
-import ./numbers { expect_identity, inverse_at_another_scale, square }
+import ./helpers { expect_identity, inverse_at_another_scale, square, unsigned }
 
 type Family = wilkinson | foster | wright | uneven_wright
 
@@ -66,9 +66,7 @@ test "each entry of a shuffled triangle's inverse is as accurate as rounding all
   })
 
   // This is how far each entry could move for a relative change in the matrix's entries.
-  exact = expected.values()
-  unsigned = square(size, (i, j) => exact[i][j].abs())
-  sensitivity = unsigned.times(matrix).times(unsigned).values()
+  sensitivity = unsigned(expected).times(matrix).times(unsigned(expected)).values()
 
   var rng = random.new(1)
   found = if each(false, true) {

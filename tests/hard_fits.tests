@@ -3,11 +3,9 @@
 import dimensioned { Fit, Matrix, Noise }
 import random
 import ./exact { ExactFit }
-import ./numbers { plain, plain_vector, scales, shuffled_order }
+import ./helpers { plain, plain_vector, scales, shuffled_order, whole_number }
 
 type Slopes = dense | sparse | timestamps | powers
-
-fn whole_number(edit rng: random.Rng) -> F64 { F64(rng.below(19) - 9) }
 
 fn any_row(kind: Slopes, unknowns: Size, edit rng: random.Rng) -> List<F64> {
   time = F64(rng.below(10))

@@ -3,13 +3,9 @@
 import dimensioned { Dimension, Entry, JoinError, Matrix, Quantity, Shape, Vector }
 import dimensioned/units { meter, one, radian, second }
 import ./by_hand { Table, agrees, all_samples }
-import ./numbers { expect_digits, plain, plain_vector }
-
-const speed = meter.per(second)
+import ./helpers { expect_digits, meters, plain, plain_vector, speed }
 
 fn single(value: F64, dimension: Dimension) -> Matrix { Matrix([dimension], [one], [[value]]) }
-
-fn meters(values: [F64]) -> Vector { Vector.of(values.map(value => Quantity(value, meter))) }
 
 // Numbers that arithmetic wouldn't leave alone, or that `==` can't tell apart.
 fn odd_numbers() -> List<F64> {

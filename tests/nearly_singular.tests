@@ -3,7 +3,7 @@
 import dimensioned { Matrix }
 import random
 import ./exact
-import ./numbers { all_orders, plain, shuffled_order, square }
+import ./helpers { all_orders, plain, shuffled_order, square, unsigned }
 
 // Returns 1 for an even permutation, and -1 for an odd one.
 fn sign_of(order: [Size]) -> F64 {
@@ -80,10 +80,6 @@ fn nearly_repeating(size: Size, edit rng: random.Rng) -> List<List<F64>> {
   }
 
   rows
-}
-
-fn unsigned(matrix: Matrix) -> Matrix {
-  plain(matrix.values().map(row => row.map(value => value.abs())))
 }
 
 test "a matrix that rounding hardly changes is inverted, at any order and scale" {

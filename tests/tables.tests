@@ -1,3 +1,5 @@
+// Makes matrices from tables that are written out, and from every small table.
+
 import dimensioned { Conflict, Entry, Matrix, Position, Quantity, RowSize }
 import dimensioned/units { meter, one, radian, second }
 
@@ -59,9 +61,9 @@ fn entries_of(exponents: Exponents) -> List<List<Entry>> {
   }))
 }
 
-// Finds the ways to fill in a table by trying every exponent for every row, where the first row's
-// is
-// 0. The range is wide enough for a table of zeros and ones, and to show that a free row is free.
+// Finds the ways to fill in a table, by keeping the first row's exponent at 0 and trying every one
+// for the other rows. The range is wide enough for a table of zeros and ones, and to show that a
+// free row is free.
 fn completions(exponents: Exponents) -> List<Exponents> {
   var choices: List<List<Int>> = [[0]]
   for _ in 1..exponents.size {

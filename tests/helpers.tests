@@ -1,8 +1,10 @@
-// Matrices of pure numbers, for the tests of the floating-point work.
+// Helpers that several test files share, mostly for matrices of pure numbers. It has no tests.
 
 import dimensioned { Matrix, Quantity, Vector }
 import random
-import dimensioned/units { one }
+import dimensioned/units { meter, one, second }
+
+pub const speed = meter.per(second)
 
 pub fn plain(values: [List<F64>]) -> Matrix {
   Matrix(List.filled(values.size, one), List.filled(values[0].size, one), values)
@@ -11,6 +13,19 @@ pub fn plain(values: [List<F64>]) -> Matrix {
 pub fn square(size: Size, value_at: fn(Size, Size) -> F64) -> Matrix {
   Matrix.filled_by(List.filled(size, one), List.filled(size, one), value_at)
 }
+
+pub fn plain_vector(values: [F64]) -> Vector {
+  Vector.of(values.map(value => Quantity(value, one)))
+}
+
+pub fn meters(values: [F64]) -> Vector { Vector.of(values.map(value => Quantity(value, meter))) }
+
+// Drops each entry's sign, and raises any that's then under `least`.
+pub fn unsigned(matrix: Matrix, least: F64 = 0.0) -> Matrix {
+  plain(matrix.values().map(row => row.map(value => max(value.abs(), least))))
+}
+
+pub fn whole_number(edit rng: random.Rng) -> F64 { F64(rng.below(19) - 9) }
 
 // A diagonal of numbers between 1e-60 and 1e60.
 pub fn scales(edit rng: random.Rng, size: Size) -> Matrix {
@@ -47,10 +62,6 @@ pub fn shuffled_order(edit rng: random.Rng, size: Size) -> List<Size> {
   var order: List<Size> = List.filled_by(size, i => i)
   rng.shuffle(edit order)
   order
-}
-
-pub fn plain_vector(values: [F64]) -> Vector {
-  Vector.of(values.map(value => Quantity(value, one)))
 }
 
 pub fn all_orders(size: Size) -> List<List<Size>> {

@@ -1,9 +1,10 @@
-// Tries the floating-point work on matrices that are awkward for it.
+// The numbers of inverses and determinants, on matrices that are awkward for floats. Three families
+// of those have their own files: filters.tests, growth.tests and nearly_singular.tests.
 
 import dimensioned { Matrix, Shape }
 import random
-import ./numbers {
-  expect_identity, expect_inverts, inverse_at_another_scale, plain, scales, square,
+import ./helpers {
+  expect_identity, expect_inverts, inverse_at_another_scale, plain, scales, square, whole_number,
 }
 
 fn determinant(values: [List<F64>]) -> F64 { plain(values).determinant().value }
@@ -40,8 +41,8 @@ test "a product through a narrower matrix is singular, however it's scaled" {
   for _ in 0..4000 / size {
     // Some are sparse, so that elimination has to fill in zeros.
     zeros = rng.below(3)
-    tall = List.filled_by(size, _ => List.filled_by(size - 1, _ => whole_number(edit rng, zeros)))
-    wide = List.filled_by(size - 1, _ => List.filled_by(size, _ => whole_number(edit rng, zeros)))
+    tall = List.filled_by(size, _ => List.filled_by(size - 1, _ => sparse_number(edit rng, zeros)))
+    wide = List.filled_by(size - 1, _ => List.filled_by(size, _ => sparse_number(edit rng, zeros)))
     expect scales(edit rng, size)
       .times(plain(tall).times(plain(wide)))
       .times(scales(edit rng, size))
@@ -49,8 +50,8 @@ test "a product through a narrower matrix is singular, however it's scaled" {
   }
 }
 
-fn whole_number(edit rng: random.Rng, zeros_in_three: Int) -> F64 {
-  if rng.below(3) < zeros_in_three { 0.0 } else { F64(rng.below(19) - 9) }
+fn sparse_number(edit rng: random.Rng, zeros_in_three: Int) -> F64 {
+  if rng.below(3) < zeros_in_three { 0.0 } else { whole_number(edit rng) }
 }
 
 test "a change of scale doesn't spoil an inverse" {
