@@ -4,7 +4,10 @@ import dimensioned { EstimateError, Matrix, Position, Quantity, RowCount, Shape,
 import random
 import dimensioned/units { hertz, meter, one, radian, second }
 import ./by_hand { Sample, all_samples }
-import ./helpers { expect_digits, plain, plain_vector, shuffled_order, square }
+import ./exact
+import ./helpers {
+  any_unit, correlated, expect_digits, plain, plain_vector, shuffled_order, square,
+}
 
 const area = meter.power(2)
 
@@ -228,6 +231,15 @@ test "noise is as far away as the pure numbers that it was made from" {
     found = covariance.squared_distance(covariance.factor().apply(draws))
     expect found.is_near(expected, 1e-12 * expected)
   }
+}
+
+test "a distance under a nearly singular covariance is right to fifteen digits" {
+  var rng = random.new(each(1..=30))
+  deviations = List.filled_by(1 + rng.below(6), _ => any_unit(edit rng))
+  covariance = correlated(deviations, edit rng)
+  values = deviations.map(deviation => deviation * (rng.float() - 0.5))
+  expected = exact.squared_distance(covariance.values(), values)
+  expect covariance.squared_distance(plain_vector(values)).is_near(expected, 1e-15 * expected)
 }
 
 test "a correlation may be 2e-15 from 1 or -1, and not much nearer" {

@@ -27,6 +27,18 @@ pub fn unsigned(matrix: Matrix, least: F64 = 0.0) -> Matrix {
 
 pub fn whole_number(edit rng: random.Rng) -> F64 { F64(rng.below(19) - 9) }
 
+// A power of two rounds nothing, so the problem is as well posed as before.
+pub fn any_unit(edit rng: random.Rng) -> F64 { 1.0.ldexp(rng.below(201) - 100) }
+
+// A covariance whose condition number is some 10^12, apart from its deviations.
+pub fn correlated(deviations: [F64], edit rng: random.Rng) -> Matrix {
+  shared = deviations.map(_ => (whole_number(edit rng), F64(1 + rng.below(9))))
+  plain(List.filled_by(deviations.size, i => List.filled_by(deviations.size, j => {
+    own = if i == j { 1.0.ldexp(-33) } else { 0.0 }
+    (shared[i].0 * shared[j].0 + shared[i].1 * shared[j].1 + own) * (deviations[i] * deviations[j])
+  })))
+}
+
 // A diagonal of numbers between 1e-60 and 1e60.
 pub fn scales(edit rng: random.Rng, size: Size) -> Matrix {
   square(size, (i, j) => if i == j { 10.0.pow(120.0 * rng.float() - 60.0) } else { 0.0 })

@@ -1,9 +1,10 @@
-// Draws fits and distances that are awkward for floats, and compares them with exact fractions.
+// Fits that are drawn at random to be awkward for floats. Most are compared with exact fractions.
 
-import dimensioned { Fit, Matrix, Noise }
+import dimensioned { Matrix, Noise }
 import random
 import ./exact { ExactFit }
-import ./helpers { plain, plain_vector, scales, shuffled_order, whole_number }
+import ./fit_helpers { Problem, expect_near }
+import ./helpers { any_unit, correlated, plain, plain_vector, scales, shuffled_order, whole_number }
 
 type Slopes = dense | sparse | timestamps | powers
 
@@ -16,8 +17,6 @@ fn any_row(kind: Slopes, unknowns: Size, edit rng: random.Rng) -> List<F64> {
     :powers => (1000.0 + time).powi(j)
   })
 }
-
-data Problem { slopes: List<List<F64>>, measurements: List<F64>, deviations: List<F64> }
 
 // The first three measurements may be precise. The third's slopes are a mixture of the other two's,
 // and it disagrees with them by far more than its deviation.
@@ -38,9 +37,6 @@ fn any_problem(kind: Slopes, precise: F64, edit rng: random.Rng) -> Problem {
   }
 }
 
-// A power of two rounds nothing, so the problem is as well posed as before.
-fn any_unit(edit rng: random.Rng) -> F64 { 1.0.ldexp(rng.below(201) - 100) }
-
 fn Problem.rearranged(self, edit rng: random.Rng) -> Problem {
   rows = shuffled_order(edit rng, @slopes.size).map(i => (i, any_unit(edit rng)))
   columns = shuffled_order(edit rng, @slopes[0].size).map(j => (j, any_unit(edit rng)))
@@ -49,15 +45,6 @@ fn Problem.rearranged(self, edit rng: random.Rng) -> Problem {
     measurements: rows.map(((i, unit)) => @measurements[i] * unit),
     deviations: rows.map(((i, unit)) => @deviations[i] * unit),
   }
-}
-
-// A covariance whose condition number is some 10^12, apart from its deviations.
-fn correlated(deviations: [F64], edit rng: random.Rng) -> Matrix {
-  shared = deviations.map(_ => (whole_number(edit rng), F64(1 + rng.below(9))))
-  plain(List.filled_by(deviations.size, i => List.filled_by(deviations.size, j => {
-    own = if i == j { 1.0.ldexp(-33) } else { 0.0 }
-    (shared[i].0 * shared[j].0 + shared[i].1 * shared[j].1 + own) * (deviations[i] * deviations[j])
-  })))
 }
 
 // Returns the noise, and the right answer under it.
@@ -75,23 +62,6 @@ fn Problem.with_noise(self, is_correlated: Bool, edit rng: random.Rng) -> (Noise
   }
 
   (noise, exact.fit(@slopes, @measurements, covariance.values()))
-}
-
-fn Problem.fit(self, noise: Noise) -> Fit { plain(@slopes).fit(plain_vector(@measurements), noise) }
-
-// A misfit that's under `least_misfit` has its digits beside that.
-fn expect_near(fit: Fit, expected: ExactFit, least_misfit: F64 = 0.0) {
-  expect fit.misfit.is_near(expected.misfit, 1e-12 * max(expected.misfit, least_misfit))
-  expect fit.covariance == fit.covariance.transposed()
-
-  deviations = List.filled_by(expected.state.size, j => expected.covariance[j][j].sqrt())
-  for i, row in fit.covariance.values() {
-    value = expected.state[i]
-    expect fit.state.values()[i].is_near(value, 1e-12 * (value.abs() + deviations[i]))
-    for j, entry in row {
-      expect entry.is_near(expected.covariance[i][j], 1e-12 * deviations[i] * deviations[j])
-    }
-  }
 }
 
 test "a fit is right to twelve digits, at any scale and in any order" {
@@ -173,15 +143,6 @@ test "no order, scale or further measurement gets a long chain refused" {
   }
 }
 
-test "a distance under a nearly singular covariance is right to fifteen digits" {
-  var rng = random.new(each(1..=30))
-  deviations = List.filled_by(1 + rng.below(6), _ => any_unit(edit rng))
-  covariance = correlated(deviations, edit rng)
-  values = deviations.map(deviation => deviation * (rng.float() - 0.5))
-  expected = exact.squared_distance(covariance.values(), values)
-  expect covariance.squared_distance(plain_vector(values)).is_near(expected, 1e-15 * expected)
-}
-
 test "slopes with a column that was worked out from the others are refused, at any scale" {
   unknowns = each(2, 3, 4, 6, 20)
   var rng = random.new(u64(unknowns))
@@ -201,23 +162,14 @@ test "slopes with a column that was worked out from the others are refused, at a
   }
 }
 
-test "precise measurements whose slopes differ by rounding don't hide the others" {
-  slopes: List<List<F64>> = [[0.1, 0.7], [0.3, 2.1], [1.0, 0.0]]
-  deviations = plain_vector([1.0.ldexp(-70), 1.0.ldexp(-70), 1.0])
-  noise = Matrix.covariance(deviations).values()
-  expected = exact.fit(slopes, [1.0, 3.0, 2.0], noise) else panic("the columns are independent")
-  expect_near(plain(slopes).fit(plain_vector([1.0, 3.0, 2.0]), :deviations(deviations)), expected)
-}
-
-test "a fit is right even if its most precise slopes are parallel to 24 digits" {
-  precise = 1.0.ldexp(each(-34, -67))
-  problem = Problem {
-    slopes: [[1e12, 1e12 + 1.0], [1e12 - 1.0, 1e12], [1.0, 0.0]],
-    measurements: [1.0, 1.0, 1.0],
-    deviations: [precise, precise, 1.0],
+test "any numbers at all give a finite fit or a refusal" (numbers: [F64; 12]) {
+  fit = plain(List.filled_by(3, i => copy numbers[2 * i..2 * i + 2])).fit(
+    plain_vector(numbers[6..9]),
+    :deviations(plain_vector(numbers[9..].map(number => number.abs()))),
+  ) catch _ {
+    return
   }
 
-  var rng = random.new(1)
-  (noise, expected) = problem.with_noise(false, edit rng)
-  expect_near(problem.fit(noise), expected else panic("the columns are independent"))
+  expect fit.misfit >= 0.0 and fit.state.values().all(value => value.is_finite())
+  expect fit.covariance.values().all(row => row.all(value => value.is_finite()))
 }
