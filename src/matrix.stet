@@ -4,11 +4,11 @@
 import unicode
 import ../model/powers
 import ./cholesky { Cholesky }
-import ./statistics { are_alike, are_deviations_of, is_state_for, is_symmetric, slopes_agree }
 import ./dimension { Dimension }
 import ./elimination
 import ./entries { Entry, fits, is_rectangle, is_undetermined }
 import ./errors { EstimateError, JoinError, MatrixError, RowCount, RowSize, Shape, TableError }
+import ./fit_dimensions { are_alike, are_deviations_of, is_state_for, is_symmetric, slopes_agree }
 import ./grid { Grid }
 import ./inference
 import ./joins { is_above, is_beside, is_conflict_between }
@@ -324,7 +324,7 @@ pub fn Matrix.factor(self) -> Matrix fails EstimateError {
     }
   }
 
-  rows = statistics.deviation_dimensions(@pattern)
+  rows = fit_dimensions.deviation_dimensions(@pattern)
   prove every row in rows { row.exact().per(powers.one()) == row.exact() } by {
     powers.dividing_by_one(row.exact())
   }
@@ -346,9 +346,9 @@ pub fn Matrix.squared_distance(self, input: Vector) -> F64 fails EstimateError {
     (e.fault() == :sizes_or_dimensions) == not makes_sense
   }
 
-  deviations = statistics.deviation_dimensions(@pattern)
+  deviations = fit_dimensions.deviation_dimensions(@pattern)
   whitener = Whitener.of_covariance(@grid)
-  statistics.check_deviations(input.dimensions(), deviations)
+  fit_dimensions.check_deviations(input.dimensions(), deviations)
   least_squares.squared_distance(input.values(), whitener)
 }
 
@@ -386,11 +386,11 @@ pub fn Matrix.fit(self, measurements: Vector, noise: Noise) -> Fit fails Estimat
 
   (deviations, whitener) = match noise {
     :covariance(matrix) =>
-      (statistics.deviation_dimensions(matrix.pattern), Whitener.of_covariance(matrix.grid))
+      (fit_dimensions.deviation_dimensions(matrix.pattern), Whitener.of_covariance(matrix.grid))
     :deviations(given) => (copy given.dimensions(), Whitener.of_deviations(given.values()))
   }
 
-  dimensions = statistics.state_dimensions(@pattern, measurements.dimensions(), deviations)
+  dimensions = fit_dimensions.state_dimensions(@pattern, measurements.dimensions(), deviations)
   solution = least_squares.solve(@grid, measurements.values(), whitener)
   entries = List.filled_by(dimensions.size, j => Quantity(solution.state[j], dimensions[j]))
   state = Vector.of(entries) catch _ { panic("the slopes have a column") }
