@@ -36,7 +36,6 @@ apart, on a determinant that may be only rounding, and on a fit's time.
   NaN. An inverse is refused if it or the matrix has one.
 - A negative power may be off by about as much as rounding the matrix's own entries would cause.
 - A fractional exponent's denominator has to be positive, so write `power(-1, 2)`. Any other panics.
-- There are eight base dimensions: the SI's seven, and angle. A count such as pixels is a pure number.
 - A covariance has to be square, have like dimensions at (i, j) and (j, i), be finite, have a positive
   diagonal, be nearly symmetric, and be clearly positive definite. It's refused for the first of those
   that fails, at the first entry by rows. The mean of (i, j) and (j, i) is what's used.

@@ -18,7 +18,7 @@ for file in $(cd "$package" && ls *.stet src/*.stet model/*.stet); do
   fi
 done
 
-for example in 1 2 3; do
+for example in 1 2 3 4; do
   awk -v wanted="$example" '/^```/ { inside = /stet/ && ++seen == wanted; next } inside' \
     "$package/README.md" > src/main.stet
   stet run >> "$work/printed"
@@ -29,6 +29,9 @@ diff - "$work/printed" <<'END'
 [4 m, 3 m/s]
 1 m^4/s^2
 entry (0, 0) of the product would add m^2 (term 0) to m^2/s^2 (term 1)
+1        2 s
+3 rad/m  4 s rad/m
+these dimensions conflict: (1, 1) is 1, (0, 1) is s, (0, 0) is 1, (1, 0) is s. The others would make the first s^2
 [1 m, 4 m/s], with a misfit of 6
 11.00
 [m, m/s]
